@@ -1,0 +1,50 @@
+// One hop of a relay path, and how it's written.
+
+pub type Count = Int where it >= 0
+
+pub type Hop =
+  | station(callsign: Text)           // K1ABC or K1ABC-7, where the 7 is part of the callsign
+  | alias(name: Text, count: Count?)  // RELAY or AREA-3
+
+pub table Problem  | message: Str {
+  bad_name         | "a name has only the letters A to Z and digits"
+  bad_number       | "a dash must be followed by a number, with no leading zero"
+  number_too_large | "the number is too large"
+}
+
+// Whether the text can be an alias, or the part of a callsign before its dash.
+pub fn is_name(text: Str) -> Bool {
+  not text.is_empty() and text.bytes.all(byte => byte is 'A'..='Z' | '0'..='9')
+}
+
+// Refuses a leading zero, which wouldn't be written back.
+fn parse_number(digits: Str) -> Count {
+  claim if succeeds { "{result}" == digits }
+
+  if digits.is_empty() or not digits.bytes.all(byte => byte.is_digit()) { fail Problem.bad_number }
+  if digits.size > 1 and digits[0] == '0' { fail Problem.bad_number }
+  proof one_decimal(digits.bytes)
+  digits.parse_digits(10) else fail Problem.number_too_large
+}
+
+// AREA-3 and K1ABC-3 have the same shape, so only the network's `aliases` can tell them apart.
+pub fn parse(text: Str, aliases: [Text]) -> Hop {
+  // A hop is written back as the text that it was parsed from.
+  claim if succeeds { result.text() == text }
+
+  // An alias that the network honors is never mistaken for a station, or a station for an alias.
+  claim if succeeds { (result is :alias(_, _)) == aliases.has(text.cut('-').0) }
+
+  (name, digits) = text.cut('-')
+  if not is_name(name) { fail Problem.bad_name }
+  number: Count? = if digits is some(written) { parse_number(written) } else { none }
+  if aliases.has(name) { :alias(name, number) } else { :station(text) }
+}
+
+pub fn Hop.text(self) -> Text {
+  match self {
+    :station(callsign) => callsign
+    :alias(name, none) => name
+    :alias(name, some(count)) => "{name}-{count}"
+  }
+}
