@@ -48,3 +48,14 @@ pub fn Hop.text(self) -> Text {
     :alias(name, some(count)) => "{name}-{count}"
   }
 }
+
+// How many times this hop has the message relayed.
+pub fn Hop.cost(self) -> Count {
+  match self {
+    :station(_) | :alias(_, none) => 1
+    :alias(_, some(count)) => count
+  }
+}
+
+// No repeater answers to an alias that has run out, so a message stops there.
+pub fn Hop.is_spent(self) -> Bool { self is :alias(_, some(0)) }
