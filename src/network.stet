@@ -1,0 +1,80 @@
+// The network file: the hop ceiling, the aliases that are honored, and the stations heard lately.
+import ./hop { Hop }
+import ./route { Ceiling }
+
+pub data Network { ceiling: Ceiling, aliases: List<Text>, heard: Set<Text> }
+
+// What's wrong with a network file.
+pub data Invalid { message: Text }
+
+// A name that's neither listed in the file nor shaped like a callsign.
+pub data UnknownName {}
+
+// What the lines so far have said. Each station has the number of the first line that named it.
+type Listing { ceiling: Ceiling? = none, aliases: List<Text> = [], heard: Map<Text, Int> = Map() }
+
+fn invalid_line(number: Int, message: Str) -> Invalid {
+  Invalid { message: "line {number}: {message}" }
+}
+
+fn Listing.add_line(edit self, number: Int, line: Str) {
+  content = line.cut('#').0.upper_ascii()
+  match content.words().list() {
+    [] => {}
+    ["CEILING", digits] => {
+      if @ceiling is not none { fail invalid_line(number, "the ceiling is given twice") }
+      ceiling = parse_ceiling(digits)
+        else fail invalid_line(number, "the ceiling must be a whole number, 1 or more")
+      @ceiling = ceiling
+    }
+    ["ALIAS", name] => {
+      if not hop.is_name(name) {
+        fail invalid_line(number, "an alias is listed as letters and digits, without a count")
+      }
+
+      _ = @aliases.push_unique(name)
+    }
+    ["STATION", callsign] => _ = @heard.get_or_insert(callsign, number)
+    else => fail invalid_line(number, "expected ceiling NUMBER, alias NAME or station CALLSIGN")
+  }
+}
+
+fn parse_ceiling(digits: Str) -> Ceiling? { Ceiling.of(try digits.parse_digits(10)) }
+
+pub fn parse(text: Str) -> Network {
+  var listing = Listing {}
+  for index, line in text.trim_prefix("\u{feff}").lines() { listing.add_line(index + 1, line) }
+
+  // Stations are checked last, since one may clash with an alias that's listed below it.
+  for callsign, number in listing.heard {
+    parsed = hop.parse(callsign, listing.aliases) catch problem {
+      fail invalid_line(number, problem.message)
+    }
+
+    if parsed is :alias(name, _) {
+      fail invalid_line(number, "{name} is listed as both a station and an alias")
+    }
+  }
+
+  ceiling = listing.ceiling else fail Invalid { message: "there's no line such as ceiling 7" }
+  Network { ceiling, aliases: listing.aliases, heard: Set.of(listing.heard.keys()) }
+}
+
+// A callsign has a digit and ends in a letter, which aliases such as AREA and WIDE2 don't.
+fn looks_like_callsign(text: Str) -> Bool {
+  name = text.cut('-').0.bytes
+  name.any(byte => byte.is_digit()) and name.last() is some(last) and last.is_letter()
+}
+
+// A station needn't have been heard. But if any name could be one, a misspelled AREA-3 would
+// quietly count as a single hop.
+pub fn Network.parse_hop(self, text: Str) -> Hop {
+  claim if succeeds { result.text() == text }
+
+  parsed = hop.parse(text, @aliases)
+  if parsed is :station(_) and not @heard.has(text) and not looks_like_callsign(text) {
+    fail UnknownName {}
+  }
+
+  parsed
+}
