@@ -1,0 +1,58 @@
+fn after(lines: [Str]) -> Session {
+  var session = Session.new(network.parse("ceiling 4\nalias AREA\nstation K1ABC\nstation W2XYZ"))
+  for line in lines { _ = session.enter(line) }
+  session
+}
+
+fn Session.path(self) -> Text { @hops.map(each_hop => each_hop.text()).join(" ") }
+
+fn Session.mistake(edit self, line: Str) -> Text {
+  _ = @enter(line) catch mistake { return mistake.message }
+  "none"
+}
+
+test "entries add hops in order, in capitals, split at spaces or commas" {
+  expect after(["k1abc", " area-2, W2XYZ,,\tn0new "]).path() == "K1ABC AREA-2 W2XYZ N0NEW"
+}
+
+test "each change shows the whole path" {
+  var session = after(["K1ABC AREA-1"])
+  reply = session.enter(each("AREA-2", "/undo", "/clear"))
+  expect reply is :shown(text) and text == review.describe(session.hops, session.net)
+}
+
+test "undo removes one hop, and clear removes them all" {
+  expect after(["K1ABC AREA-2", "/undo"]).path() == "K1ABC"
+  expect after(["/undo", "K1ABC AREA-2", "/clear", "W2XYZ"]).path() == "W2XYZ"
+}
+
+test "an entry with a mistake adds nothing" {
+  var session = after(["K1ABC"])
+  expect session.mistake("W2XYZ AREA-02")
+    == "Can't use AREA-02: a dash must be followed by a number, with no leading zero."
+  expect session.mistake("W2XYZ ZONE-2")
+    == "Can't use ZONE-2: it isn't an honored alias, a heard station or a callsign."
+  expect session.mistake(each("/", "/undo 2", "/nope")) == "No such command. Try /help."
+  expect session.path() == "K1ABC"
+}
+
+test "a refused path can be mended and then finished" {
+  finish = each("", "  ", "/done")
+  var session = after([])
+  expect session.mistake(finish) == "The path is refused: it has no hops."
+
+  _ = session.enter("AREA-0 K1ABC AREA-4")
+  expect session.mistake(finish) == "The path is refused: it takes 5 hops, and the ceiling is 4."
+
+  _ = session.enter("/undo")
+  expect session.mistake(finish)
+    == "The path is refused: it has a station after an alias that has run out."
+
+  _ = session.enter("/undo")
+  expect session.enter(finish) is :finished(path) and path.hops == [:alias("AREA", 0)]
+}
+
+test "any line is either answered or refused" (line: Text) {
+  var session = after(["K1ABC"])
+  _ = session.enter(line) catch _ { expect session.path() == "K1ABC" }
+}
