@@ -1,4 +1,4 @@
-// relay-path NETWORK
+// relay-path NETWORK [--format TEMPLATE] [--separator TEXT]
 import cli
 import io
 import system
@@ -6,13 +6,18 @@ import ./dialog
 import ./network { Network }
 import ./route { Accepted }
 import ./session { Session }
+import ./transmit
 
 // Builds a relay path hop by hop, and prints it.
 data Options {
   network: cli.File,  // the file of the hop ceiling, honored aliases and heard stations
+  format: transmit.Template = "\{path}",  // the line to print, with {path} where the hops go
+  separator: transmit.Separator = ",",  // what goes between the hops
 }
 
-Options is cli.Cli { network as "NETWORK" }
+Options is cli.Cli {
+  network as "NETWORK", format as "--format TEMPLATE", separator as "--separator TEXT"
+}
 
 // Each holds the message for the operator.
 type Failure = read_failed(Text) | write_failed(Text)
@@ -22,8 +27,8 @@ fn load_network(file: cli.File) -> Network {
   network.parse(text) catch invalid { fail Failure.read_failed("{file.text()}: {invalid.message}") }
 }
 
-fn print_path(path: Accepted) {
-  line = path.hops.map(hop => hop.text()).join(",")
+fn print_path(path: Accepted, options: Options) {
+  line = transmit.Format { template: options.format, separator: options.separator }.write(path)
   io.write_stdout("{line}\n") catch e { fail Failure.write_failed("the path wasn't printed: {e}") }
 }
 
@@ -32,7 +37,7 @@ fn run(options: Options) -> Bool {
   var draft = Session.new(load_network(options.network))
   finished = dialog.follow_script(edit draft) catch e { fail Failure.read_failed("{e}") }
   path = finished else return false
-  print_path(path)
+  print_path(path, options)
   true
 }
 

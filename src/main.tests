@@ -80,3 +80,19 @@ test "a path that can't be printed is an error" with scenarios {
     expect process.wait_for_exit(1m) == 3
   })
 }
+
+test "the path is printed in the operator's format" with scenarios {
+  with_tool(() => {
+    outcome = run_command(`net --format 'C N0CALL V {path}' --separator ' '`, input: "W2XYZ,RELAY")
+    expect outcome.stdout == "C N0CALL V W2XYZ RELAY\n"
+  })
+}
+
+test "a format that would lose the hops, or run them together, is refused" with scenarios {
+  with_tool(() => {
+    no_hops = run_command("net --format VIA", input: "W2XYZ")
+    expect no_hops.exit_code == 2 and no_hops.stderr.contains(`needs {path} where the hops go`)
+    no_gap = run_command("net --separator ''", input: "W2XYZ")
+    expect no_gap.exit_code == 2 and no_gap.stderr.contains("can't be empty")
+  })
+}

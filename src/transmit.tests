@@ -1,0 +1,8 @@
+test "the hops go where the template says, with the separator between them" {
+  path = route.accept([:station("K1ABC-7"), :alias("AREA", 2)], 7)
+  expect Format { template: "\{path}", separator: "," }.write(path) == "K1ABC-7,AREA-2"
+  expect Format { template: "N0CALL>APRS,\{path}:", separator: "," }.write(path)
+    == "N0CALL>APRS,K1ABC-7,AREA-2:"
+  expect Format { template: "via \{path}", separator: " via " }.write(path)
+    == "via K1ABC-7 via AREA-2"
+}
