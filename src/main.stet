@@ -35,7 +35,10 @@ fn print_path(path: Accepted, options: Options) {
 // Returns whether there was a path to print.
 fn run(options: Options) -> Bool {
   var draft = Session.new(load_network(options.network))
-  finished = dialog.follow_script(edit draft) catch e { fail Failure.read_failed("{e}") }
+  finished = dialog.build_path(edit draft, Terminal.is_terminal(:input)) catch e {
+    fail Failure.read_failed("{e}")
+  }
+
   path = finished else return false
   print_path(path, options)
   true

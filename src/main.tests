@@ -1,5 +1,6 @@
 // These tests run the real main on a simulated machine.
-import server/scenarios { CommandResult, run_command, start_command }
+import extra/tui
+import server/scenarios { CommandResult, HostProcess, becomes_true, run_command, start_command }
 
 const network_file = "ceiling 5\nalias AREA\nalias RELAY\nstation K1ABC-7\nstation W2XYZ\n"
 
@@ -94,5 +95,68 @@ test "a format that would lose the hops, or run them together, is refused" with 
     expect no_hops.exit_code == 2 and no_hops.stderr.contains(`needs {path} where the hops go`)
     no_gap = run_command("net --separator ''", input: "W2XYZ")
     expect no_gap.exit_code == 2 and no_gap.stderr.contains("can't be empty")
+  })
+}
+
+// Standard output is a pipe, as it is in `path=$(relay-path net)`.
+fn start_at_terminal(arguments: Str = "net") -> HostProcess {
+  app = start_command(arguments, has_piped_output: true, has_terminal: true)
+  press(app, "", "hop>")
+  app
+}
+
+fn screen(app: HostProcess) -> Text {
+  var pane = tui.Pane.new(80, 24, 0)
+  _ = pane.push(app.terminal_output().bytes)
+  pane.frame(0).text().lines().map(line => line.trim_end()).join("\n").trim_end()
+}
+
+// Types the keys, and waits for the text on the screen to end as expected.
+fn press(app: HostProcess, keys: Str, expected: Str) {
+  app.type_text(keys)
+  _ = becomes_true(1s, () => screen(app).ends_with(expected))
+  expect screen(app).last_bytes(expected.size) == expected
+}
+
+fn expect_ending(app: HostProcess, keys: Str, exit_code: Int, output: Str) {
+  app.type_text(keys)
+  expect app.wait_for_exit(1s) == exit_code
+  expect app.stdout() == output
+}
+
+test "at a terminal, a path is printed only once it's confirmed" with scenarios {
+  arguments = each("net", "TERM=dumb net")
+  with_tool(() => {
+    app = start_at_terminal(arguments)
+    press(app, "w2xyz\r", "Reaches:     W2XYZ\nhop>")
+    press(app, "\r", "Use W2XYZ? [y/n]")
+    press(app, "n\r", "hop>")
+    press(app, "area-2\r", "3 of 5\n  Reaches:     W2XYZ\nhop>")
+    press(app, "\r", "Use W2XYZ AREA-2? [y/n]")
+    app.type_text("\r")
+    expect app.wait_for_exit(1s) is none
+    expect_ending(app, "y\r", 0, "W2XYZ,AREA-2\n")
+  })
+}
+
+test "at a terminal, mistakes can be put right" with scenarios {
+  with_tool(() => {
+    app = start_at_terminal()
+    press(app, "area-0 w2xyz-\r", "with no leading zero.\nhop> area-0 w2xyz-")
+    press(app, "\u{7f}\r", "UNREACHABLE: W2XYZ\nhop>")
+    press(app, "/done\r", "a station after an alias that has run out.\nhop>")
+    press(app, "/clear\rrelay\r\r", "Use RELAY? [y/n]")
+    expect_ending(app, "y\r", 0, "RELAY\n")
+  })
+}
+
+test "Ctrl-C and Ctrl-D leave without a path, at either question" with scenarios {
+  key = each("\u{3}", "\u{4}")
+  is_confirming = each(false, true)
+  with_tool(() => {
+    app = start_at_terminal()
+    press(app, "w2xyz\r", "Reaches:     W2XYZ\nhop>")
+    if is_confirming { press(app, "\r", "[y/n]") }
+    expect_ending(app, key, 1, "")
   })
 }

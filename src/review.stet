@@ -3,7 +3,7 @@ import ./hop { Hop }
 import ./network { Network }
 import ./route
 
-fn listed(hops: [Hop]) -> Text {
+pub fn listed(hops: [Hop]) -> Text {
   if hops.is_empty() { "none" } else { hops.map(each_hop => each_hop.text()).join(" ") }
 }
 
