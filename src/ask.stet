@@ -4,6 +4,8 @@ import screen_io
 import system
 import terminal
 import extra/prompt
+import ./completion
+import ./network { Network }
 
 const entry_label = "hop> "
 
@@ -19,8 +21,8 @@ fn plain_answer(label: Str) -> Text? {
 }
 
 // The line starts out holding `initial`. Returns none at Ctrl-C or Ctrl-D.
-pub fn entry(initial: Str) -> Text? {
-  edited_entry(initial) catch e {
+pub fn entry(initial: Str, net: Network) -> Text? {
+  edited_entry(initial, net) catch e {
     match e {
       terminal.NoTerminal(_) => plain_answer(entry_label)
       screen_io.Interrupted(_) => none
@@ -29,10 +31,14 @@ pub fn entry(initial: Str) -> Text? {
   }
 }
 
-fn edited_entry(initial: Str) -> Text? {
+fn edited_entry(initial: Str, net: Network) -> Text? {
   var editor = prompt.Input.new(entry_label, [])
   editor.set_text(initial)
-  match terminal.prompt(screen => with screen_io.ScreenIo = screen { editor.read() }) {
+  answer = terminal.prompt(screen => with screen_io.ScreenIo = screen {
+    editor.read(complete: before => completion.at_cursor(before, net))
+  })
+
+  match answer {
     :text(line) => line
     :interrupted | :eof => none
   }

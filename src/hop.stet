@@ -1,5 +1,8 @@
 // One hop of a relay path, and how it's written.
 
+// What may come between two hops in an entry.
+pub const separators = ascii_set(" \t\r\n,")
+
 pub type Count = Int where it >= 0
 
 pub type Hop =

@@ -2,7 +2,14 @@
 import extra/tui
 import server/scenarios { CommandResult, HostProcess, becomes_true, run_command, start_command }
 
-const network_file = "ceiling 5\nalias AREA\nalias RELAY\nstation K1ABC-7\nstation W2XYZ\n"
+const network_file = """
+  ceiling 5
+  alias AREA
+  alias RELAY
+  station K1ABC-7
+  station K2ABC
+  station W2XYZ
+  """
 
 fn with_tool(scene: fn()) {
   scenarios.run(main, autostart: false, files: [("net", network_file), ("bad", "hello")], scene)
@@ -158,5 +165,15 @@ test "Ctrl-C and Ctrl-D leave without a path, at either question" with scenarios
     press(app, "w2xyz\r", "Reaches:     W2XYZ\nhop>")
     if is_confirming { press(app, "\r", "[y/n]") }
     expect_ending(app, key, 1, "")
+  })
+}
+
+test "Tab completes a hop, or lists the choices" with scenarios {
+  with_tool(() => {
+    app = start_at_terminal()
+    press(app, "xz\t", "hop> W2XYZ")
+    press(app, " ar-2\t", "hop> W2XYZ AREA-2")
+    press(app, " abc\t", "hop> W2XYZ AREA-2 abc\n     K2ABC    K1ABC-7")
+    press(app, "\t\t\r\r", "Reaches:     W2XYZ K1ABC-7\nhop>")
   })
 }

@@ -1,4 +1,5 @@
 // The path being built, and what each line that the operator enters does to it.
+import ./completion
 import ./hop { Hop }
 import ./network { Network }
 import ./review
@@ -11,10 +12,10 @@ pub type Reply = shown(Text) | finished(Accepted) | quit
 // An entry that was refused, and why.
 pub data Mistake { message: Text }
 
-pub const separators = ascii_set(" \t\r\n,")
-
 const help = """
   Type hops, such as K1ABC AREA-2, to add them to the end of the path.
+    Tab         complete a heard station or an alias
+    /find TEXT  list the stations and aliases that match, or all of them
     /undo       remove the last hop
     /clear      remove all the hops
     /done       finish the path, as an empty line does
@@ -38,6 +39,8 @@ pub fn Session.enter(edit self, line: Str) -> Reply {
     [] | ["/DONE"] => return :finished(@finish())
     ["/QUIT"] => return :quit
     ["/HELP"] => return :shown(help)
+    ["/FIND"] => return :shown(@find(""))
+    ["/FIND", typed] => return :shown(@find(typed))
     ["/UNDO"] => _ = @hops.pop()
     ["/CLEAR"] => @hops.clear()
     [first, ..] if first.starts_with("/") => fail Mistake { message: "No such command. Try /help." }
@@ -48,7 +51,7 @@ pub fn Session.enter(edit self, line: Str) -> Reply {
 }
 
 fn Session.parse_hops(self, entry: Str) -> List<Hop> {
-  words = entry.split_in(separators).filter(word => not word.is_empty())
+  words = entry.split_in(hop.separators).filter(word => not word.is_empty())
   words.map(word => @net.parse_hop(word) catch e {
     why: Text = match e {
       hop.Problem(problem) => problem.message
@@ -57,6 +60,11 @@ fn Session.parse_hops(self, entry: Str) -> List<Hop> {
 
     fail Mistake { message: "Can't use {word}: {why}." }
   })
+}
+
+fn Session.find(self, typed: Str) -> Text {
+  names = completion.matches(typed, @net)
+  if names.is_empty() { "Nothing matches." } else { names.map(name => "  {name}").join("\n") }
 }
 
 fn Session.finish(self) -> Accepted {

@@ -56,3 +56,11 @@ test "any line is either answered or refused" (line: Text) {
   var session = after(["K1ABC"])
   _ = session.enter(line) catch _ { expect session.path() == "K1ABC" }
 }
+
+test "find lists the matches, and leaves the path alone" {
+  var session = after(["K1ABC"])
+  expect session.enter("/find xy") is :shown("  W2XYZ")
+  expect session.enter("/find") is :shown("  AREA\n  K1ABC\n  W2XYZ")
+  expect session.enter("/find q") is :shown("Nothing matches.")
+  expect session.path() == "K1ABC"
+}
