@@ -35,7 +35,9 @@ fn converse(edit draft: Session) -> Accepted? {
 
     match reply {
       :shown(text) => io.print_error(text)
-      :finished(path) => if try ask.confirmation("Use {review.listed(path.hops)}?") { return path }
+      :finished(path) => if try ask.confirmation("Save and use {review.listed(path.hops)}?") {
+        return path
+      }
       :quit => return none
     }
   }

@@ -1,8 +1,9 @@
-// relay-path NETWORK [--format TEMPLATE] [--separator TEXT]
+// relay-path NETWORK [--format TEMPLATE] [--separator TEXT] [--history FILE]
 import cli
 import io
 import system
 import ./dialog
+import ./history
 import ./network { Network }
 import ./route { Accepted }
 import ./session { Session }
@@ -13,10 +14,15 @@ data Options {
   network: cli.File,  // the file of the hop ceiling, honored aliases and heard stations
   format: transmit.Template = "\{path}",  // the line to print, with {path} where the hops go
   separator: transmit.Separator = ",",  // what goes between the hops
+  // where earlier paths are kept, in place of ~/.local/state/relay-path/history
+  history: cli.File?,
 }
 
 Options is cli.Cli {
-  network as "NETWORK", format as "--format TEMPLATE", separator as "--separator TEXT"
+  network as "NETWORK",
+  format as "--format TEMPLATE",
+  separator as "--separator TEXT",
+  history as "--history FILE"
 }
 
 // Each holds the message for the operator.
@@ -27,6 +33,10 @@ fn load_network(file: cli.File) -> Network {
   network.parse(text) catch invalid { fail Failure.read_failed("{file.text()}: {invalid.message}") }
 }
 
+fn history_file(options: Options) -> Path {
+  if options.history is some(named) { named.path() } else { history.default_file() }
+}
+
 fn print_path(path: Accepted, options: Options) {
   line = transmit.Format { template: options.format, separator: options.separator }.write(path)
   io.write_stdout("{line}\n") catch e { fail Failure.write_failed("the path wasn't printed: {e}") }
@@ -34,13 +44,31 @@ fn print_path(path: Accepted, options: Options) {
 
 // Returns whether there was a path to print.
 fn run(options: Options) -> Bool {
+  // The history gets only the path that the operator finished, and only once it's been printed.
+  claim before history.save(_, saved) {
+    dialog.build_path returned some(saved) and print_path(saved, _) returned _
+  }
+
   var draft = Session.new(load_network(options.network))
+  file = history_file(options) catch e { fail Failure.read_failed("{e}") }
+  is_network_file = io.is_same_file(file, options.network.path()) catch e {
+    fail Failure.read_failed(e.unquoted())
+  }
+
+  if is_network_file {
+    fail Failure.read_failed("the history can't be kept in the network file")
+  }
+
   finished = dialog.build_path(edit draft, Terminal.is_terminal(:input)) catch e {
     fail Failure.read_failed("{e}")
   }
 
   path = finished else return false
   print_path(path, options)
+  history.save(file, path) catch e {
+    fail Failure.write_failed("the path wasn't saved: {e.unquoted()}")
+  }
+
   true
 }
 

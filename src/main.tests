@@ -1,6 +1,9 @@
 // These tests run the real main on a simulated machine.
 import extra/tui
-import server/scenarios { CommandResult, HostProcess, becomes_true, run_command, start_command }
+import server/scenarios {
+  CommandResult, HostProcess, becomes_true, check_all_or_nothing, check_concurrent, read_file,
+  run_command, start_command, write_file,
+}
 
 const network_file = """
   ceiling 5
@@ -11,8 +14,16 @@ const network_file = """
   station W2XYZ
   """
 
+const default_history = "/home/op/.local/state/relay-path/history"
+
 fn with_tool(scene: fn()) {
-  scenarios.run(main, autostart: false, files: [("net", network_file), ("bad", "hello")], scene)
+  scenarios.run(
+    main,
+    autostart: false,
+    settings: ["HOME=/home/op"],
+    files: [("net", network_file), ("bad", "hello")],
+    scene,
+  )
 }
 
 test "each entry is reviewed, and only the path goes to standard output" with scenarios {
@@ -30,6 +41,7 @@ test "a script with a mistake in it gets no path" with scenarios {
   with_tool(() => {
     outcome = run_command("net", input: input)
     expect outcome.exit_code == 1 and outcome.stdout == ""
+    expect read_file(default_history) is none
   })
 }
 
@@ -136,13 +148,14 @@ test "at a terminal, a path is printed only once it's confirmed" with scenarios 
   with_tool(() => {
     app = start_at_terminal(arguments)
     press(app, "w2xyz\r", "Reaches:     W2XYZ\nhop>")
-    press(app, "\r", "Use W2XYZ? [y/n]")
+    press(app, "\r", "Save and use W2XYZ? [y/n]")
     press(app, "n\r", "hop>")
     press(app, "area-2\r", "3 of 5\n  Reaches:     W2XYZ\nhop>")
-    press(app, "\r", "Use W2XYZ AREA-2? [y/n]")
+    press(app, "\r", "Save and use W2XYZ AREA-2? [y/n]")
     app.type_text("\r")
     expect app.wait_for_exit(1s) is none
     expect_ending(app, "y\r", 0, "W2XYZ,AREA-2\n")
+    expect read_file(default_history) == "W2XYZ AREA-2\n"
   })
 }
 
@@ -152,7 +165,7 @@ test "at a terminal, mistakes can be put right" with scenarios {
     press(app, "area-0 w2xyz-\r", "with no leading zero.\nhop> area-0 w2xyz-")
     press(app, "\u{7f}\r", "UNREACHABLE: W2XYZ\nhop>")
     press(app, "/done\r", "a station after an alias that has run out.\nhop>")
-    press(app, "/clear\rrelay\r\r", "Use RELAY? [y/n]")
+    press(app, "/clear\rrelay\r\r", "Save and use RELAY? [y/n]")
     expect_ending(app, "y\r", 0, "RELAY\n")
   })
 }
@@ -165,6 +178,7 @@ test "Ctrl-C and Ctrl-D leave without a path, at either question" with scenarios
     press(app, "w2xyz\r", "Reaches:     W2XYZ\nhop>")
     if is_confirming { press(app, "\r", "[y/n]") }
     expect_ending(app, key, 1, "")
+    expect read_file(default_history) is none
   })
 }
 
@@ -175,5 +189,44 @@ test "Tab completes a hop, or lists the choices" with scenarios {
     press(app, " ar-2\t", "hop> W2XYZ AREA-2")
     press(app, " abc\t", "hop> W2XYZ AREA-2 abc\n     K2ABC    K1ABC-7")
     press(app, "\t\t\r\r", "Reaches:     W2XYZ K1ABC-7\nhop>")
+  })
+}
+
+test "each path is saved once, with the newest last" with scenarios {
+  with_tool(() => {
+    write_file("past", "AREA-1\nRELAY")
+    for input in ["w2xyz,area-2", "AREA-1"] {
+      expect run_command("net --history past", input: input).exit_code == 0
+    }
+
+    expect read_file("past") == "RELAY\nW2XYZ AREA-2\nAREA-1\n"
+  })
+}
+
+test "the network file is never used as the history" with scenarios {
+  with_tool(() => {
+    expect run_command("net --history ./net", input: "RELAY") == CommandResult {
+      exit_code: 2,
+      stderr: "relay-path: the history can't be kept in the network file\n",
+    }
+  })
+}
+
+test "a path that can't be saved is still printed, but that's an error" with scenarios {
+  with_tool(() => {
+    outcome = run_command("net --history nowhere/past", input: "RELAY")
+    expect outcome.exit_code == 3 and outcome.stdout == "RELAY\n"
+    expect outcome.stderr.contains("the path wasn't saved")
+  })
+}
+
+test "two runs at once both keep their paths" with scenarios {
+  with_tool(() => check_concurrent("net", "net", first_input: "RELAY", second_input: "AREA-2"))
+}
+
+test "whatever fails, the history is the old one or the new one" with scenarios {
+  with_tool(() => {
+    write_file("past", "RELAY\nAREA-1\n")
+    check_all_or_nothing("net --history past", input: "RELAY")
   })
 }
