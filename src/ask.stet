@@ -5,7 +5,7 @@ import system
 import terminal
 import extra/prompt
 import ./completion
-import ./network { Network }
+import ./session { Session }
 
 const entry_label = "hop> "
 
@@ -21,8 +21,8 @@ fn plain_answer(label: Str) -> Text? {
 }
 
 // The line starts out holding `initial`. Returns none at Ctrl-C or Ctrl-D.
-pub fn entry(initial: Str, net: Network) -> Text? {
-  edited_entry(initial, net) catch e {
+pub fn entry(initial: Str, draft: Session) -> Text? {
+  edited_entry(initial, draft) catch e {
     match e {
       terminal.NoTerminal(_) => plain_answer(entry_label)
       screen_io.Interrupted(_) => none
@@ -31,11 +31,12 @@ pub fn entry(initial: Str, net: Network) -> Text? {
   }
 }
 
-fn edited_entry(initial: Str, net: Network) -> Text? {
-  var editor = prompt.Input.new(entry_label, [])
+fn edited_entry(initial: Str, draft: Session) -> Text? {
+  // A new editor for each entry keeps commands and single hops out of what Up recalls.
+  var editor = prompt.Input.new(entry_label, draft.earlier)
   editor.set_text(initial)
   answer = terminal.prompt(screen => with screen_io.ScreenIo = screen {
-    editor.read(complete: before => completion.at_cursor(before, net))
+    editor.read(complete: before => completion.at_cursor(before, draft.net))
   })
 
   match answer {

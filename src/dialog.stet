@@ -23,7 +23,7 @@ fn converse(edit draft: Session) -> Accepted? {
   )
   var to_mend = ""
   loop {
-    line = try ask.entry(to_mend, draft.net)
+    line = try ask.entry(to_mend, draft)
     to_mend = ""
     reply = draft.enter(line) catch mistake {
       io.print_error(mistake.message)

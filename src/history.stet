@@ -13,6 +13,11 @@ pub fn default_file() -> Path {
   "{folder}/history"
 }
 
+pub fn load(file: Path) -> List<Text> {
+  text = io.read_text(file) catch io.Error { reason: :missing, .. } { "" }
+  text.lines().filter(line => not line.is_blank()).map(line => copy line)
+}
+
 fn with_newest(lines: [Str], newest: Str) -> List<Str> {
   // No earlier path is lost, and one that's used again moves to the end.
   claim every line in lines { result.has(line) }

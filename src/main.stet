@@ -37,6 +37,14 @@ fn history_file(options: Options) -> Path {
   if options.history is some(named) { named.path() } else { history.default_file() }
 }
 
+fn load_history(file: Path, network_file: cli.File) -> List<Text> {
+  if io.is_same_file(file, network_file.path()) {
+    fail Failure.read_failed("the history can't be kept in the network file")
+  }
+
+  history.load(file)
+}
+
 fn print_path(path: Accepted, options: Options) {
   line = transmit.Format { template: options.format, separator: options.separator }.write(path)
   io.write_stdout("{line}\n") catch e { fail Failure.write_failed("the path wasn't printed: {e}") }
@@ -49,16 +57,13 @@ fn run(options: Options) -> Bool {
     dialog.build_path returned some(saved) and print_path(saved, _) returned _
   }
 
-  var draft = Session.new(load_network(options.network))
+  net = load_network(options.network)
   file = history_file(options) catch e { fail Failure.read_failed("{e}") }
-  is_network_file = io.is_same_file(file, options.network.path()) catch e {
+  earlier = load_history(file, options.network) catch io.Error(e) {
     fail Failure.read_failed(e.unquoted())
   }
 
-  if is_network_file {
-    fail Failure.read_failed("the history can't be kept in the network file")
-  }
-
+  var draft = Session.new(net, earlier)
   finished = dialog.build_path(edit draft, Terminal.is_terminal(:input)) catch e {
     fail Failure.read_failed("{e}")
   }

@@ -230,3 +230,26 @@ test "whatever fails, the history is the old one or the new one" with scenarios 
     check_all_or_nothing("net --history past", input: "RELAY")
   })
 }
+
+test "Up recalls the paths of earlier runs, and not this run's entries" with scenarios {
+  with_tool(() => {
+    expect run_command("net", input: "/history").stderr.starts_with("There are no earlier paths.")
+    for input in ["W2XYZ AREA-2", "RELAY"] { _ = run_command("net", input: input) }
+
+    app = start_at_terminal()
+    press(app, "k2abc\r", "Reaches:     K2ABC\nhop>")
+    press(app, "\u{1b}[A", "hop> RELAY")
+    press(app, "\u{1b}[A", "hop> W2XYZ AREA-2")
+    press(app, "\r\r", "Save and use K2ABC W2XYZ AREA-2? [y/n]")
+    expect_ending(app, "y\r", 0, "K2ABC,W2XYZ,AREA-2\n")
+  })
+}
+
+test "a history that isn't text is reported, and left alone" with scenarios {
+  with_tool(() => {
+    write_file("past", [0xff, '\n'])
+    outcome = run_command("net --history past", input: "RELAY")
+    expect outcome.exit_code == 2 and outcome.stdout == ""
+    expect scenarios.read_file_bytes("past") == [0xff, '\n']
+  })
+}

@@ -5,7 +5,13 @@ import ./network { Network }
 import ./review
 import ./route { Accepted }
 
-pub type Session { pub readonly net: Network, pub readonly hops: List<Hop> = [] }
+// `earlier` holds the history's paths, oldest first. They stay text until they're recalled, since
+// the network may have changed since they were saved.
+pub type Session {
+  pub readonly net: Network,
+  pub readonly earlier: List<Text>,
+  pub readonly hops: List<Hop> = [],
+}
 
 pub type Reply = shown(Text) | finished(Accepted) | quit
 
@@ -16,13 +22,18 @@ const help = """
   Type hops, such as K1ABC AREA-2, to add them to the end of the path.
     Tab         complete a heard station or an alias
     /find TEXT  list the stations and aliases that match, or all of them
+    Up, Ctrl-R  bring an earlier path onto the line
+    /history    list the earlier paths
+    /recall N   start again from one of them, where 1 is the newest
     /undo       remove the last hop
     /clear      remove all the hops
     /done       finish the path, as an empty line does
     /quit       leave without a path
   """
 
-pub fn Session.new(take net: Network) -> Session { Session { net } }
+pub fn Session.new(take net: Network, take earlier: List<Text>) -> Session {
+  Session { net, earlier }
+}
 
 pub fn Session.enter(edit self, line: Str) -> Reply {
   // A path is finished only as it stands, and only within the network's ceiling.
@@ -34,24 +45,27 @@ pub fn Session.enter(edit self, line: Str) -> Reply {
   claim if fails { @hops == old @hops }
   claim identical(@net, old @net)
 
-  entry = line.upper_ascii()
-  match entry.words().list() {
+  command = line.upper_ascii()
+  match command.words().list() {
     [] | ["/DONE"] => return :finished(@finish())
     ["/QUIT"] => return :quit
     ["/HELP"] => return :shown(help)
     ["/FIND"] => return :shown(@find(""))
     ["/FIND", typed] => return :shown(@find(typed))
+    ["/HISTORY"] => return :shown(@list_earlier())
+    ["/RECALL", number] => @hops = @recall(number)
     ["/UNDO"] => _ = @hops.pop()
     ["/CLEAR"] => @hops.clear()
     [first, ..] if first.starts_with("/") => fail Mistake { message: "No such command. Try /help." }
-    else => @hops.append(@parse_hops(entry))
+    else => @hops.append(@parse_hops(line))
   }
 
   :shown(review.describe(@hops, @net))
 }
 
 fn Session.parse_hops(self, entry: Str) -> List<Hop> {
-  words = entry.split_in(hop.separators).filter(word => not word.is_empty())
+  capitals = entry.upper_ascii()
+  words = capitals.split_in(hop.separators).filter(word => not word.is_empty())
   words.map(word => @net.parse_hop(word) catch e {
     why: Text = match e {
       hop.Problem(problem) => problem.message
@@ -65,6 +79,26 @@ fn Session.parse_hops(self, entry: Str) -> List<Hop> {
 fn Session.find(self, typed: Str) -> Text {
   names = completion.matches(typed, @net)
   if names.is_empty() { "Nothing matches." } else { names.map(name => "  {name}").join("\n") }
+}
+
+// The newest comes last, where it's next to the prompt.
+fn Session.list_earlier(self) -> Text {
+  if @earlier.is_empty() { return "There are no earlier paths." }
+
+  var rows = List<Text>()
+  for index, path in @earlier {
+    rows.push("{@earlier.size - index}".pad_start(4) + "  {path}")
+  }
+
+  rows.join("\n")
+}
+
+fn Session.recall(self, number: Str) -> List<Hop> {
+  if number.parse_digits(10) is some(age) and 1 <= age <= @earlier.size {
+    return @parse_hops(@earlier[@earlier.size - age])
+  }
+
+  fail Mistake { message: "No earlier path has that number. Try /history." }
 }
 
 fn Session.finish(self) -> Accepted {

@@ -1,5 +1,7 @@
 fn after(lines: [Str]) -> Session {
-  var session = Session.new(network.parse("ceiling 4\nalias AREA\nstation K1ABC\nstation W2XYZ"))
+  var session = Session.new(network.parse("ceiling 4\nalias AREA\nstation K1ABC\nstation W2XYZ"), [
+    "ZONE-2", "AREA-5", "K1ABC AREA-2",
+  ])
   for line in lines { _ = session.enter(line) }
   session
 }
@@ -63,4 +65,19 @@ test "find lists the matches, and leaves the path alone" {
   expect session.enter("/find") is :shown("  AREA\n  K1ABC\n  W2XYZ")
   expect session.enter("/find q") is :shown("Nothing matches.")
   expect session.path() == "K1ABC"
+}
+
+test "earlier paths are numbered from the newest, and recalling one replaces the path" {
+  var session = after(["W2XYZ"])
+  expect session.enter("/history") is :shown("   3  ZONE-2\n   2  AREA-5\n   1  K1ABC AREA-2")
+  expect session.mistake("/recall " + each("0", "4", "-1", "x"))
+    == "No earlier path has that number. Try /history."
+  expect after(["W2XYZ", "/recall 1"]).path() == "K1ABC AREA-2"
+}
+
+test "a recalled path is judged by today's network" {
+  var session = after(["/recall 2"])
+  expect session.mistake("") == "The path is refused: it takes 5 hops, and the ceiling is 4."
+  expect session.mistake("/recall 3")
+    == "Can't use ZONE-2: it isn't an honored alias, a heard station or a callsign."
 }
