@@ -1,6 +1,7 @@
 #!/bin/sh
 # Tries the built program, $PROGRAM, in a pipeline. It runs in an empty folder.
 set -eu
+export XDG_STATE_HOME="$PWD/state"
 
 printf 'ceiling 7\nalias AREA\nstation K1ABC-7\n' > net
 
@@ -24,3 +25,7 @@ grep -q 'it takes 8 hops, and the ceiling is 7' err
 
 check 'AREA-0 K1ABC-7\n' 1 ''
 grep -q 'UNREACHABLE: K1ABC-7' err
+
+check 'AREA-1\n' 0 'VIA AREA-1' --format 'VIA {path}'
+check '/recall 2\n' 0 'K1ABC-7 AREA-3' --separator ' '
+printf 'AREA-1\nK1ABC-7 AREA-3\n' | diff - state/relay-path/history

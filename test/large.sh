@@ -1,0 +1,16 @@
+#!/bin/sh
+# Gives the built program, $PROGRAM, far more stations, history and hops than a real network has.
+set -eu
+
+{ echo 'ceiling 100000'; echo 'alias AREA'; seq -f 'station K%.0fAB' 500000; } > net
+seq -f 'K%.0fAB AREA-2' 200000 > history
+seq -s , -f 'K%.0fAB' 100000 > path
+
+"$PROGRAM" net --history history < path > out 2> err
+cmp path out
+grep -q '100000 of 100000' err
+[ "$(wc -l < history)" -eq 200001 ]
+
+printf '/find k499999a\n/recall 200001\n' | "$PROGRAM" net --history history > out 2> err
+grep -qx '  K499999AB' err
+[ "$(cat out)" = 'K1AB,AREA-2' ]
