@@ -12,15 +12,17 @@ pub fn build_path(edit draft: Session, is_attended: Bool) -> Accepted? {
     route.hops_consumed(path.hops) <= (old draft).net.ceiling
   }
 
+  claim if is_attended and succeeds and result is not none {
+    last ask.confirmation(_) returned some(true)
+  }
+
   if is_attended { converse(edit draft) } else { follow_script(edit draft) }
 }
 
 fn converse(edit draft: Session) -> Accepted? {
-  claim if succeeds and result is not none { last ask.confirmation(_) returned some(true) }
+  ceiling = draft.net.ceiling.with_noun("hop", "hops")
+  io.print_error("The ceiling is {ceiling}. An empty line finishes the path. /help says more.")
 
-  io.print_error(
-    "The ceiling is {draft.net.ceiling.with_noun("hop", "hops")}. An empty line finishes the path. /help says more."
-  )
   var to_mend = ""
   loop {
     line = try ask.entry(to_mend, draft)

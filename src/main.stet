@@ -52,6 +52,11 @@ fn print_path(path: Accepted, options: Options) {
 
 // Returns whether there was a path to print.
 fn run(options: Options) -> Bool {
+  // What's printed is within the ceiling of the network that was loaded.
+  claim before print_path(printed, _) {
+    any load_network(_) returned loaded { route.hops_consumed(printed.hops) <= loaded.ceiling }
+  }
+
   // The history gets only the path that the operator finished, and only once it's been printed.
   claim before history.save(_, saved) {
     dialog.build_path returned some(saved) and print_path(saved, _) returned _
