@@ -38,6 +38,9 @@ pub fn parse(text: Str, aliases: [Text]) -> Hop {
   // An alias that the network honors is never mistaken for a station, or a station for an alias.
   claim if succeeds { (result is :alias(_, _)) == aliases.has(text.cut('-').0) }
 
+  // With the round trip, this means that an alias's count is the number that was written.
+  claim if succeeds and result is :alias(alias, _) { alias == text.cut('-').0 }
+
   (name, digits) = text.cut('-')
   if not is_name(name) { fail Problem.bad_name }
   number: Count? = if digits is some(written) { parse_number(written) } else { none }
