@@ -17,4 +17,22 @@
 4. Every named station after an alias that has run out is flagged unreachable, and I'm never given a
    path that has one.
 5. A path that breaks neither of those two rules is accepted, with my hops in my order.
-6. Nothing goes into my history until I've confirmed it, and saving a path loses no earlier one.
+6. At a terminal, nothing goes into my history until I've confirmed it. Saving a path never loses an
+   earlier one.
+
+## Other rules
+- A name has letters and digits, and may end in a dash and a number with no leading zero. On a
+  station that number is part of the callsign, so `K1ABC-7` costs one hop.
+- A name that the network file doesn't list has to look like a callsign, with a digit in it and a
+  letter at its end. It's then taken as a station, and shown as not heard. Anything else is refused,
+  so that a misspelled `ARAE-3` can't count as one hop.
+- "Reaches" lists only the stations named in the path, since any repeater may answer to an alias.
+- A name can't be listed as both a station and an alias. Repeated lines and case don't matter.
+- A path with no hops is refused. A path may name the same station twice.
+- An entry that takes the path over the ceiling, or strands a station, is added and flagged. The
+  path is refused only when it's finished.
+- An entry with a malformed or unknown hop adds nothing, and comes back on the line for editing.
+- A recalled path is checked against the network file as it is now.
+- Piped paths are saved too. A path that's used again moves to the newest place in the history,
+  which is never trimmed.
+- If the history can't be saved, the path is still printed.
