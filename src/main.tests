@@ -4,6 +4,7 @@ import server/scenarios {
   CommandResult, HostProcess, becomes_true, check_all_or_nothing, check_concurrent, read_file,
   run_command, start_command, write_file,
 }
+import ./model { Model, Run, Runs }
 
 const network_file = """
   ceiling 5
@@ -54,31 +55,43 @@ test "an entry that isn't UTF-8 is a mistake" with scenarios {
   })
 }
 
-table Word | text: Str | hops: Int | is_station: Bool {
-  heard    | "K1ABC-7" | 1         | true
-  unheard  | "N0NEW"   | 1         | true
-  bare     | "RELAY"   | 1         | false
-  spent    | "AREA-0"  | 0         | false
-  counted  | "AREA-3"  | 3         | false
-}
-
-test "matches a simple model of the spec" (words: List<Word>) with scenarios {
-  var total = 0, has_run_out = false, is_stranded = false
-  for word in words {
-    total += word.hops
-    if word.is_station and has_run_out { is_stranded = true }
-    if word is :spent { has_run_out = true }
+// Gives a run its entries through a pipe, and compares all that it writes with the model.
+fn check_piped_run(run: Run, edit operator: Model) {
+  var expected = CommandResult { exit_code: 1 }
+  for entry in run.entries + [:decline] {
+    match operator.enter(entry, run.ceiling) {
+      :shown(text) => expected.stderr.add("{text}\n")
+      :refused(why) => {
+        expected.stderr.add("{why}\n")
+        break
+      }
+      :finished => {
+        expected.exit_code = 0
+        expected.stdout = "{model.joined(operator.path, ",")}\n"
+        operator.save()
+        break
+      }
+    }
   }
 
-  texts = words.map(word => word.text)
-  is_good = not words.is_empty() and total <= 5 and not is_stranded
-  with_tool(() => {
-    outcome = run_command("net", input: texts.join("\n"))
-    expect outcome.stdout == if is_good { texts.join(",") + "\n" } else { "" }
-    expect outcome.exit_code == if is_good { 0 } else { 1 }
-    expect outcome.stderr.contains("UNREACHABLE") == is_stranded
-    expect words.is_empty() or outcome.stderr.contains(" {total} of 5")
-  })
+  input = run.entries.map(entry => "{run.line(entry)}\n").join("")
+  expect run_command("net --history past", input: input) == expected
+}
+
+// The runs share a history, and each has its own ceiling.
+fn check_runs(runs: [Run], check_run: fn(Run, edit Model)) {
+  var operator = Model {}
+  write_file("past", operator.history_file())
+  for run in runs {
+    write_file("net", run.network_file())
+    operator.path = []
+    check_run(run, edit operator)
+    expect read_file("past") == operator.history_file()
+  }
+}
+
+test "piped runs match a simple model of the spec" (runs: Runs) with scenarios {
+  with_tool(() => check_runs(runs, check_piped_run))
 }
 
 test "a network file that can't be used is reported" with scenarios {
@@ -156,6 +169,68 @@ test "at a terminal, a path is printed only once it's confirmed" with scenarios 
     expect app.wait_for_exit(1s) is none
     expect_ending(app, "y\r", 0, "W2XYZ,AREA-2\n")
     expect read_file(default_history) == "W2XYZ AREA-2\n"
+  })
+}
+
+// Types a line, and waits for the reply and the next question.
+fn exchange(app: HostProcess, line: Str, reply: Str, question: Str) {
+  start = app.terminal_output().size
+  app.type_text("{line}\r")
+  expect becomes_true(1s, () => {
+    fresh = app.terminal_output()[start..].replace("\r\n", "\n")
+    fresh.find_last_bytes(question) is some(at) and fresh[..at].contains(reply)
+  })
+}
+
+fn check_attended_run(run: Run, edit operator: Model, has_editor: Bool) {
+  app = start_at_terminal("{if has_editor { "" } else { "TERM=dumb " }}net --history past")
+  for index, entry in run.entries + [:decline] {
+    match operator.enter(entry, run.ceiling) {
+      :shown(text) => exchange(app, run.line(entry), "{text}\n", "hop>")
+      :refused(why) => {
+        exchange(app, run.line(entry), "{why}\n", "hop>")
+        if has_editor { app.type_text("\u{15}") }  // Ctrl-U erases the hops that came back.
+      }
+      :finished => {
+        exchange(app, "", "", "Save and use {model.joined(operator.path, " ")}?")
+        expect read_file("past") == operator.history_file() and app.stdout() == ""
+        if index == run.entries.size {
+          expect_ending(app, "y\r", 0, "{model.joined(operator.path, ",")}\n")
+          operator.save()
+          return
+        }
+
+        exchange(app, "n", "", "hop>")
+      }
+    }
+  }
+
+  expect_ending(app, "/quit\r", 1, "")
+}
+
+test "runs at a terminal match the model" (runs: Runs, has_editor: Bool) with scenarios {
+  with_tool(() => check_runs(runs, (run, edit operator) => {
+    check_attended_run(run, edit operator, has_editor)
+  }))
+}
+
+// Generated runs seldom strand two stations, or go on after a no.
+const menu: List<model.Entry> = [
+  :hops([:heard, :counted], :comma),
+  :hops([:also_heard, :unheard], :space),
+  :hops([:spent], :space),
+  :misspelled([:bare]),
+  :undo,
+  :clear,
+  :recall(3),
+  :decline,
+]
+
+test "every run of three entries from a menu matches the model" with scenarios {
+  run = Run { ceiling: 6, entries: [each(menu), each(menu), each(menu)], is_lower_case: true }
+  with_tool(() => {
+    check_runs([run], check_piped_run)
+    check_runs([run], (same, edit operator) => check_attended_run(same, edit operator, true))
   })
 }
 
