@@ -15,6 +15,35 @@ pub table Problem  | message: Str {
   number_too_large | "the number is too large"
 }
 
+// How a hop is written.
+pub spec fn spelling(hop: Hop) -> [u8] {
+  match hop {
+    :station(callsign) => callsign.bytes
+    :alias(name, none) => name.bytes
+    :alias(name, some(count)) => name.bytes + "-" + signed_decimal(count)
+  }
+}
+
+// Letters and digits, and then perhaps a dash and a number with no leading zero.
+pub spec fn is_well_formed(text: [u8]) -> Bool {
+  (name, digits) = text.cut('-')
+  name.size > 0
+    and (every byte in name { 'A' <= byte <= 'Z' or '0' <= byte <= '9' })
+    and if digits is some(number) {
+      number.parse_digits(10) is not none and (number.size == 1 or number[0] != '0')
+    }
+}
+
+// Whether the text stands for this hop, on a network with these aliases.
+pub spec fn stands_for(text: [u8], hop: Hop, aliases: [Text]) -> Bool {
+  name = text.cut('-').0
+  is_listed = any alias in aliases { alias == name }
+  spelling(hop) == text and match hop {
+    :station(_) => not is_listed
+    :alias(alias, _) => is_listed and alias == name
+  }
+}
+
 // Whether the text can be an alias, or the part of a callsign before its dash.
 pub fn is_name(text: Str) -> Bool {
   not text.is_empty() and text.bytes.all(byte => byte is 'A'..='Z' | '0'..='9')
@@ -30,6 +59,12 @@ fn parse_number(digits: Str) -> Count {
   digits.parse_digits(10) else fail Problem.number_too_large
 }
 
+// A text has only one reading, so `stands_for` leaves no doubt about a hop's kind or its count.
+pub proof fn has_one_reading(text: [u8], first: Hop, second: Hop, aliases: [Text]) {
+  require stands_for(text, first, aliases), stands_for(text, second, aliases)
+  claim first == second
+}
+
 // AREA-3 and K1ABC-3 have the same shape, so only the network's `aliases` can tell them apart.
 pub fn parse(text: Str, aliases: [Text]) -> Hop {
   // A hop is written back as the text that it was parsed from.
@@ -41,6 +76,9 @@ pub fn parse(text: Str, aliases: [Text]) -> Hop {
   // With the round trip, this means that an alias's count is the number that was written.
   claim if succeeds and result is :alias(alias, _) { alias == text.cut('-').0 }
 
+  // Every well-formed hop is parsed, and nothing else is.
+  claim succeeds == is_well_formed(text)
+
   (name, digits) = text.cut('-')
   if not is_name(name) { fail Problem.bad_name }
   number: Count? = if digits is some(written) { parse_number(written) } else { none }
@@ -48,6 +86,8 @@ pub fn parse(text: Str, aliases: [Text]) -> Hop {
 }
 
 pub fn Hop.text(self) -> Text {
+  claim result == spelling(self)
+
   match self {
     :station(callsign) => callsign
     :alias(name, none) => name
