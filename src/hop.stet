@@ -15,6 +15,8 @@ pub table Problem  | message: Str {
   number_too_large | "the number is too large"
 }
 
+pub spec fn capitals(text: [u8]) -> [u8] { text.map(byte => byte.upper_ascii()) }
+
 // How a hop is written.
 pub spec fn spelling(hop: Hop) -> [u8] {
   match hop {

@@ -13,12 +13,49 @@ pub data UnknownName {}
 // What the lines so far have said. Each station has the number of the first line that named it.
 type Listing { ceiling: Ceiling? = none, aliases: List<Text> = [], heard: Map<Text, Int> = Map() }
 
+// A line's words, in capitals and without its comment.
+pub spec fn fields(line: [u8]) -> [[u8]] { hop.capitals(line.cut('#').0).word_list() }
+
+pub spec fn lists(lines: [Str], keyword: [u8], value: [u8]) -> Bool {
+  any line in lines { fields(line) == [keyword, value] }
+}
+
+// The lines have a ceiling, and it's this number.
+pub spec fn sets_ceiling(lines: [Str], ceiling: Int) -> Bool {
+  (any line in lines { fields(line) is ["CEILING", _] }) and every line in lines {
+    if fields(line) is ["CEILING", digits] { digits.parse_digits(10) == some(ceiling) }
+  }
+}
+
 fn invalid_line(number: Int, message: Str) -> Invalid {
   Invalid { message: "line {number}: {message}" }
 }
 
 fn Listing.add_line(edit self, number: Int, line: Str) {
+  claim if succeeds {
+    if fields(line) is ["CEILING", digits] {
+      old @ceiling is none
+        and @ceiling is some(ceiling)
+        and digits.parse_digits(10) == some(ceiling)
+    } else {
+      @ceiling == old @ceiling
+    }
+  }
+
+  claim if succeeds {
+    every name: Text {
+      @aliases.has(name) == ((old @aliases).has(name) or fields(line) == ["ALIAS", name])
+    }
+  }
+
+  claim if succeeds {
+    every name: Text {
+      @heard.has(name) == ((old @heard).has(name) or fields(line) == ["STATION", name])
+    }
+  }
+
   content = line.cut('#').0.upper_ascii()
+  prove content == hop.capitals(line.cut('#').0)
   match content.words().list() {
     [] => {}
     ["CEILING", digits] => {
@@ -42,8 +79,39 @@ fn Listing.add_line(edit self, number: Int, line: Str) {
 fn parse_ceiling(digits: Str) -> Ceiling? { Ceiling.of(try digits.parse_digits(10)) }
 
 pub fn parse(text: Str) -> Network {
+  // The network has the file's ceiling, and just the aliases and stations that the file lists.
+  claim if succeeds { sets_ceiling(text.lines(), result.ceiling) }
+  claim if succeeds {
+    every name: Text {
+      result.aliases.has(name) == lists(text.lines(), "ALIAS", name)
+    }
+  }
+
+  claim if succeeds {
+    every callsign: Text {
+      result.heard.has(callsign) == lists(text.lines(), "STATION", callsign)
+    }
+  }
+
   var listing = Listing {}
-  for index, line in text.trim_prefix("\u{feff}").lines() { listing.add_line(index + 1, line) }
+  lines = text.lines()
+  for index, line in lines {
+    invariant if listing.ceiling is some(ceiling) {
+      sets_ceiling(lines[..index], ceiling)
+    } else {
+      every done in lines[..index] { fields(done) is not ["CEILING", _] }
+    }
+
+    invariant every name: Text {
+      listing.aliases.has(name) == lists(lines[..index], "ALIAS", name)
+    }
+
+    invariant every name: Text {
+      listing.heard.has(name) == lists(lines[..index], "STATION", name)
+    }
+
+    listing.add_line(index + 1, line)
+  }
 
   // Stations are checked last, since one may clash with an alias that's listed below it.
   for callsign, number in listing.heard {
