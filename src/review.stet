@@ -3,13 +3,41 @@ import ./hop { Hop }
 import ./network { Network }
 import ./route
 
+pub spec fn listing(hops: [Hop]) -> [u8] {
+  if hops.size == 0 { "none" } else { hops.map(each_hop => hop.spelling(each_hop)).join(" ") }
+}
+
 pub fn listed(hops: [Hop]) -> Text {
+  claim result == listing(hops)
+
   if hops.is_empty() { "none" } else { hops.map(each_hop => each_hop.text()).join(" ") }
 }
 
 fn row(label: Str, value: Str) -> Text { "  {label.pad_end(12)} {value}" }
 
 pub fn describe(hops: [Hop], net: Network) -> Text {
+  // Every row is shown, so the claims of `rows_for` are about what the operator sees.
+  claim result == rows_for(hops, net).join("\n")
+
+  rows_for(hops, net).join("\n")
+}
+
+pub fn rows_for(hops: [Hop], net: Network) -> List<Text> {
+  claim result.size >= 3 and result[0] == "  Path:        " + listing(hops)
+
+  // The operator sees the spec's total, and is warned exactly when it's over the ceiling.
+  spec total = route.hops_consumed(hops)
+  spec warning = if total > net.ceiling { ", OVER THE CEILING" } else { "" }
+  claim result[1] == "  Hops:        " + signed_decimal(total) + " of {net.ceiling}{warning}"
+
+  // The stations after a spent alias are flagged, and no others are.
+  claim result[2] == "  Reaches:     " + listing(route.stations(hops, false))
+  claim if route.strands_a_station(hops) {
+    result[result.size - 1] == "  UNREACHABLE: " + listing(route.stations(hops, true))
+  } else {
+    every shown in result { not shown.starts_with("  UNREACHABLE") }
+  }
+
   var usage = "{route.total(hops)} of {net.ceiling}"
   if route.is_over_ceiling(hops, net.ceiling) { usage.add(", OVER THE CEILING") }
 
@@ -28,5 +56,5 @@ pub fn describe(hops: [Hop], net: Network) -> Text {
 
   if not reach.unreachable.is_empty() { rows.push(row("UNREACHABLE:", listed(reach.unreachable))) }
 
-  rows.join("\n")
+  rows
 }

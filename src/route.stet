@@ -26,6 +26,15 @@ pub spec fn strands_a_station(hops: [Hop]) -> Bool {
   any at in 0..hops.size { hops[at] is :station(_) and follows_spent_alias(hops, at) }
 }
 
+// The named stations that follow a spent alias, or else those that don't, in the path's order.
+pub spec fn stations(hops: [Hop], are_stranded: Bool) -> [Hop] {
+  last = hops.last() else return []
+  before = hops[..hops.size - 1]
+  is_stranded = before.any(earlier => earlier is :alias(_, some(0)))
+  stations(before, are_stranded)
+    + if last is :station(_) and is_stranded == are_stranded { [last] } else { [] }
+}
+
 // This is an i128 because each count may be as large as an Int.
 pub fn total(hops: [Hop]) -> i128 {
   claim result == hops_consumed(hops)
@@ -58,10 +67,25 @@ pub fn reach(hops: [Hop]) -> Reach {
 
   claim result.unreachable.is_empty() == not strands_a_station(hops)
 
+  // A station that's named twice is judged at each of its places.
+  claim result.reached == stations(hops, false) and result.unreachable == stations(hops, true)
+
   stop = stop_position(hops)
+  proof stations_split_at_stop(hops, stop)
   Reach {
     reached: hops[..stop].filter(each_hop => each_hop is :station(_)),
     unreachable: hops[stop..].filter(each_hop => each_hop is :station(_)),
+  }
+}
+
+proof fn stations_split_at_stop(hops: [Hop], stop: Int) {
+  require 0 <= stop <= hops.size, stop == hops.size or hops[stop] is :alias(_, some(0))
+  require every at in 0..stop { hops[at] is not :alias(_, some(0)) }
+  claim stations(hops, false) == hops[..stop].filter(each_hop => each_hop is :station(_))
+  claim stations(hops, true) == hops[stop..].filter(each_hop => each_hop is :station(_))
+
+  if hops.size > 0 {
+    stations_split_at_stop(hops[..hops.size - 1], min(stop, hops.size - 1))
   }
 }
 
