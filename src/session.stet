@@ -35,6 +35,26 @@ pub fn Session.new(take net: Network, take earlier: List<Text>) -> Session {
   Session { net, earlier }
 }
 
+claim every byte: u8 {
+  hop.separators.has(byte) == (byte is ' ' | '\t' | '\r' | '\n' | ',')
+}
+
+// The hops that were typed: what's between the spaces and the commas, in capitals.
+pub spec fn typed_hops(entry: Str) -> [Str] {
+  entry.upper_ascii().split_in(hop.separators).filter(word => word.size > 0)
+}
+
+pub spec fn has_no_mistake(entry: Str, net: Network) -> Bool {
+  every word in typed_hops(entry) { network.is_usable(word, net) }
+}
+
+// These are just the hops that the entry names, in its order.
+pub spec fn names_exactly(entry: Str, hops: [Hop], net: Network) -> Bool {
+  words = typed_hops(entry)
+  hops.size == words.size
+    and every at in 0..hops.size { hop.stands_for(words[at], hops[at], net.aliases) }
+}
+
 pub fn Session.enter(edit self, line: Str) -> Reply {
   // A path is finished only as it stands, and only within the network's ceiling.
   claim if succeeds and result is :finished(path) {
@@ -43,9 +63,42 @@ pub fn Session.enter(edit self, line: Str) -> Reply {
 
   // A refused entry adds nothing, not even the hops before its mistake.
   claim if fails { @hops == old @hops }
-  claim identical(@net, old @net)
+  claim identical(@net, old @net) and @earlier == old @earlier
+
+  spec words = hop.capitals(line).word_list()
+  spec before = old @hops
+  spec is_adding = words.size > 0 and not words[0].starts_with("/")
+  spec is_editing = is_adding or words is ["/UNDO"] | ["/CLEAR"] | ["/RECALL", _]
+
+  // An entry adds just the hops that were typed, in order, after those that were there.
+  claim if is_adding { succeeds == has_no_mistake(line, @net) }
+  claim if is_adding and succeeds {
+    before.is_prefix_of(@hops) and names_exactly(line, @hops[before.size..], @net)
+  }
+
+  claim if words is ["/UNDO"] { succeeds and @hops == before[..max(before.size - 1, 0)] }
+  claim if words is ["/CLEAR"] { succeeds and @hops.is_empty() }
+
+  // A recalled path takes the place of the one that was there. 1 is the newest.
+  claim if words is ["/RECALL", number] {
+    if number.parse_digits(10) is some(age) and 1 <= age <= @earlier.size {
+      recalled = @earlier[@earlier.size - age]
+      succeeds == has_no_mistake(recalled, @net)
+        and if succeeds { names_exactly(recalled, @hops, @net) }
+    } else {
+      fails
+    }
+  }
+
+  // Each of those shows the path as it now is, and nothing else changes it.
+  claim if is_editing and succeeds {
+    result is :shown(text) and text == review.describe(@hops, @net)
+  }
+
+  claim if not is_editing { @hops == before }
 
   command = line.upper_ascii()
+  prove command == hop.capitals(line)
   match command.words().list() {
     [] | ["/DONE"] => return :finished(@finish())
     ["/QUIT"] => return :quit
@@ -64,8 +117,12 @@ pub fn Session.enter(edit self, line: Str) -> Reply {
 }
 
 fn Session.parse_hops(self, entry: Str) -> List<Hop> {
+  claim succeeds == has_no_mistake(entry, @net)
+  claim if succeeds { names_exactly(entry, result, @net) }
+
   capitals = entry.upper_ascii()
   words = capitals.split_in(hop.separators).filter(word => not word.is_empty())
+  prove words == typed_hops(entry)
   words.map(word => @net.parse_hop(word) catch e {
     why: Text = match e {
       hop.Problem(problem) => problem.message
