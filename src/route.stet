@@ -26,6 +26,10 @@ pub spec fn strands_a_station(hops: [Hop]) -> Bool {
   any at in 0..hops.size { hops[at] is :station(_) and follows_spent_alias(hops, at) }
 }
 
+pub spec fn may_be_sent(hops: [Hop], ceiling: Int) -> Bool {
+  hops.size > 0 and hops_consumed(hops) <= ceiling and not strands_a_station(hops)
+}
+
 // The named stations that follow a spent alias, or else those that don't, in the path's order.
 pub spec fn stations(hops: [Hop], are_stranded: Bool) -> [Hop] {
   last = hops.last() else return []
@@ -92,8 +96,7 @@ proof fn stations_split_at_stop(hops: [Hop], stop: Int) {
 pub fn is_over_ceiling(hops: [Hop], ceiling: Ceiling) -> Bool { total(hops) > ceiling }
 
 pub fn accept(hops: [Hop], ceiling: Ceiling) -> Accepted {
-  claim succeeds
-    == (not hops.is_empty() and hops_consumed(hops) <= ceiling and not strands_a_station(hops))
+  claim succeeds == may_be_sent(hops, ceiling)
   claim if succeeds { result.hops == hops }
 
   // No hop can hide a large count behind the others.

@@ -97,6 +97,13 @@ pub fn Session.enter(edit self, line: Str) -> Reply {
 
   claim if not is_editing { @hops == before }
 
+  // A good path is never refused, and the run ends only when the operator says so.
+  spec is_finishing = words is [] | ["/DONE"]
+  claim if is_finishing { succeeds == route.may_be_sent(before, @net.ceiling) }
+  claim if succeeds {
+    (result is :finished(_)) == is_finishing and (result is :quit) == (words is ["/QUIT"])
+  }
+
   command = line.upper_ascii()
   prove command == hop.capitals(line)
   match command.words().list() {
