@@ -1,7 +1,9 @@
 // relay-path NETWORK [--format TEMPLATE] [--separator TEXT] [--history FILE]
 import cli
 import io
+import screen_io
 import system
+import terminal
 import ./dialog
 import ./history
 import ./network { Network }
@@ -27,6 +29,38 @@ Options is cli.Cli {
 
 // Each holds the message for the operator.
 type Failure = read_failed(Text) | write_failed(Text)
+
+// At most one line is printed: the finished path, in the operator's format. It keeps the spec's
+// rules, under the ceiling that's written in the network file.
+claim before io.write_stdout(bytes) {
+  not io.write_stdout called and any cli.read<Options>(_, _, _, _, _) returned options {
+    any dialog.build_path(_, _) returned some(path) {
+      bytes == transmit.line_for(path.hops, options.format, options.separator) + "\n"
+        and is_allowed_by(options.network, path)
+    }
+  }
+}
+
+// The others write --help, and the prompt when standard error isn't a terminal.
+claim never uses Stdout except [
+  io.write_stdout,
+  cli.read,
+  cli.report,
+  terminal.prompt,
+  screen_io.ScreenIo,
+]
+
+spec fn is_allowed_by(file: cli.File, path: Accepted) -> Bool {
+  any load_network(_) returned net {
+    is_read_from(file, net) and route.may_be_sent(path.hops, net.ceiling)
+  }
+}
+
+spec fn is_read_from(file: cli.File, net: Network) -> Bool {
+  any io.read_text(name, _) returned text {
+    name == file.path() and network.describes(text.lines(), net)
+  }
+}
 
 fn load_network(file: cli.File) -> Network {
   text = io.read_text(file.path()) catch e { fail Failure.read_failed(e.unquoted()) }
@@ -56,6 +90,15 @@ fn run(options: Options) -> Bool {
   claim before print_path(printed, _) {
     any load_network(_) returned loaded { route.hops_consumed(printed.hops) <= loaded.ceiling }
   }
+
+  // The dialog starts with no hops, on the network in the operator's file.
+  claim before dialog.build_path(start, _) {
+    start.hops.is_empty() and is_read_from(options.network, start.net)
+  }
+
+  // A finished path is never dropped.
+  claim after dialog.build_path(_, _) returned some(path) { print_path(path, _) called }
+  claim if succeeds and result { io.write_stdout returned _ and history.save returned _ }
 
   // The history gets only the path that the operator finished, and only once it's been printed.
   claim before history.save(_, saved) {

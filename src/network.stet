@@ -14,17 +14,24 @@ pub data UnknownName {}
 type Listing { ceiling: Ceiling? = none, aliases: List<Text> = [], heard: Map<Text, Int> = Map() }
 
 // A line's words, in capitals and without its comment.
-pub spec fn fields(line: [u8]) -> [[u8]] { hop.capitals(line.cut('#').0).word_list() }
+spec fn fields(line: [u8]) -> [[u8]] { hop.capitals(line.cut('#').0).word_list() }
 
-pub spec fn lists(lines: [Str], keyword: [u8], value: [u8]) -> Bool {
+spec fn lists(lines: [Str], keyword: [u8], value: [u8]) -> Bool {
   any line in lines { fields(line) == [keyword, value] }
 }
 
 // The lines have a ceiling, and it's this number.
-pub spec fn sets_ceiling(lines: [Str], ceiling: Int) -> Bool {
+spec fn sets_ceiling(lines: [Str], ceiling: Int) -> Bool {
   (any line in lines { fields(line) is ["CEILING", _] }) and every line in lines {
     if fields(line) is ["CEILING", digits] { digits.parse_digits(10) == some(ceiling) }
   }
+}
+
+// The network has the file's ceiling, and just the aliases and stations that the file lists.
+pub spec fn describes(lines: [Str], net: Network) -> Bool {
+  sets_ceiling(lines, net.ceiling)
+    and (every name: Text { net.aliases.has(name) == lists(lines, "ALIAS", name) })
+    and (every callsign: Text { net.heard.has(callsign) == lists(lines, "STATION", callsign) })
 }
 
 fn invalid_line(number: Int, message: Str) -> Invalid {
@@ -79,19 +86,7 @@ fn Listing.add_line(edit self, number: Int, line: Str) {
 fn parse_ceiling(digits: Str) -> Ceiling? { Ceiling.of(try digits.parse_digits(10)) }
 
 pub fn parse(text: Str) -> Network {
-  // The network has the file's ceiling, and just the aliases and stations that the file lists.
-  claim if succeeds { sets_ceiling(text.lines(), result.ceiling) }
-  claim if succeeds {
-    every name: Text {
-      result.aliases.has(name) == lists(text.lines(), "ALIAS", name)
-    }
-  }
-
-  claim if succeeds {
-    every callsign: Text {
-      result.heard.has(callsign) == lists(text.lines(), "STATION", callsign)
-    }
-  }
+  claim if succeeds { describes(text.lines(), result) }
 
   var listing = Listing {}
   lines = text.lines()
