@@ -16,10 +16,29 @@ pub fn build_path(edit draft: Session, is_attended: Bool) -> Accepted? {
     last ask.confirmation(_) returned some(true)
   }
 
+  // The question names the path that's then returned.
+  claim before ask.confirmation(question) {
+    last Session.enter returned :finished(path)
+      and question == "Save and use " + review.listing(path.hops) + "?"
+  }
+
+  claim if succeeds and result is some(path) { last Session.enter returned :finished(path) }
+
+  // Every reply is shown.
+  claim after Session.enter(_, _) returned :shown(text) { io.print_error(text) called }
+
   if is_attended { converse(edit draft) } else { follow_script(edit draft) }
 }
 
 fn converse(edit draft: Session) -> Accepted? {
+  // Each line is entered once, as it was typed.
+  claim before Session.enter(_, line) {
+    last ask.entry returned some(line) and ask.entry.calls.size == Session.enter.calls.size + 1
+  }
+
+  // A yes always gives the path.
+  claim if succeeds and ask.confirmation returned some(true) { result is not none }
+
   ceiling = draft.net.ceiling.with_noun("hop", "hops")
   io.print_error("The ceiling is {ceiling}. An empty line finishes the path. /help says more.")
 
@@ -48,6 +67,20 @@ fn converse(edit draft: Session) -> Accepted? {
 // Takes entries from a pipe or a file, whose end finishes the path. Nobody is there to put a
 // mistake right, so the first one ends the run. Skipping it would give a path with a hop missing.
 fn follow_script(edit draft: Session) -> Accepted? {
+  // Each line is entered once, as it was read.
+  claim before Session.enter(_, line) {
+    last ask.plain_line returned typed
+      and line == (typed else "/done")
+      and ask.plain_line.calls.size == Session.enter.calls.size + 1
+  }
+
+  // A script gets its path exactly when it finishes one, and never after a mistake.
+  claim if succeeds {
+    (result is not none) == (Session.enter returned :finished(_))
+  }
+
+  claim if succeeds and result is not none { Session.enter never failed }
+
   loop {
     line = ask.plain_line() else "/done"
     reply = draft.enter(line) catch mistake {

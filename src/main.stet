@@ -96,6 +96,11 @@ fn run(options: Options) -> Bool {
     start.hops.is_empty() and is_read_from(options.network, start.net)
   }
 
+  // A terminal is never treated as a pipe, which would skip the confirmation.
+  claim before dialog.build_path(_, is_attended) {
+    Terminal.is_terminal(:input) returned is_attended
+  }
+
   // A finished path is never dropped.
   claim after dialog.build_path(_, _) returned some(path) { print_path(path, _) called }
   claim if succeeds and result { io.write_stdout returned _ and history.save returned _ }
