@@ -6,6 +6,8 @@ import ./route { Accepted }
 
 // Makes the file's folder, if it's missing.
 pub fn default_file() -> Path {
+  claim never uses files except [io.make_private_folders]
+
   folder = settings.path("XDG_STATE_HOME/relay-path")
     else settings.path("HOME/.local/state/relay-path")
     else fail settings.invalid("HOME", "it isn't set, so name a history file with --history")
@@ -14,6 +16,14 @@ pub fn default_file() -> Path {
 }
 
 pub fn load(file: Path) -> List<Text> {
+  // A history that can't be read is never taken for an empty one.
+  claim if succeeds {
+    io.read_text(file) failed io.Error { reason: :missing, .. } and result.is_empty()
+      or any io.read_text(name, _) returned text {
+        name == file and result == text.lines().filter(line => not line.is_blank())
+      }
+  }
+
   text = io.read_text(file) catch io.Error { reason: :missing, .. } { "" }
   text.lines().filter(line => not line.is_blank()).map(line => copy line)
 }
@@ -30,9 +40,38 @@ fn with_newest(lines: [Str], newest: Str) -> List<Str> {
 
 // This reads the file again, since another run may have saved a path while this one was built.
 pub fn save(file: Path, path: Accepted) {
-  newest = review.listed(path.hops)
+  claim never uses files except [io.update]
+  claim before io.update(name) { name == file }
+  claim if succeeds { io.update returned _ }
+
   io.update(file, saved => {
+    // Every line that the file has now is a line of the text that replaces it.
+    claim if succeeds {
+      (saved else []).utf8() is some(had)
+        and every line in had.lines() { result.parts('\n').has(line) }
+    }
+
+    // The new path is a whole line, at the end.
+    claim if succeeds {
+      ("\n" + result).ends_with("\n" + review.listing(path.hops) + "\n")
+    }
+
     text = (saved else []).utf8() else fail io.error(file, :not_utf8)
-    concat([with_newest(text.lines(), newest).join("\n"), "\n"])
+    newest = review.listed(path.hops)
+    lines = with_newest(text.lines(), newest)
+    proof lines_stay_apart(lines)
+    proof parts_join(lines.join("\n"), '\n', [])
+    concat([lines.join("\n"), "\n"])
   })
+}
+
+proof fn lines_stay_apart(lines: [Str]) {
+  claim every line in lines { line.has('\n') or lines.join("\n").parts('\n').has(line) }
+
+  if lines.size > 1 {
+    lines_stay_apart(lines[..lines.size - 1])
+    parts_join(lines[..lines.size - 1].join("\n"), '\n', lines[lines.size - 1])
+  } else if lines.size == 1 {
+    parts_join(lines[0], '\n', [])
+  }
 }

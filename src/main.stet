@@ -50,6 +50,14 @@ claim never uses Stdout except [
   screen_io.ScreenIo,
 ]
 
+// The history gets only the path that the operator finished, and only once it's been printed.
+claim before history.save(_, saved) {
+  dialog.build_path returned some(saved) and print_path(saved, _) returned _
+}
+
+// Nothing else writes a file. `default_file` makes the history's folder.
+claim never uses files except [files.read, history.save, history.default_file]
+
 spec fn is_allowed_by(file: cli.File, path: Accepted) -> Bool {
   any load_network(_) returned net {
     is_read_from(file, net) and route.may_be_sent(path.hops, net.ceiling)
@@ -91,9 +99,11 @@ fn run(options: Options) -> Bool {
     any load_network(_) returned loaded { route.hops_consumed(printed.hops) <= loaded.ceiling }
   }
 
-  // The dialog starts with no hops, on the network in the operator's file.
+  // The dialog starts with no hops, the network in the operator's file, and the history.
   claim before dialog.build_path(start, _) {
-    start.hops.is_empty() and is_read_from(options.network, start.net)
+    start.hops.is_empty()
+      and is_read_from(options.network, start.net)
+      and history.load returned start.earlier
   }
 
   // A terminal is never treated as a pipe, which would skip the confirmation.
@@ -104,11 +114,6 @@ fn run(options: Options) -> Bool {
   // A finished path is never dropped.
   claim after dialog.build_path(_, _) returned some(path) { print_path(path, _) called }
   claim if succeeds and result { io.write_stdout returned _ and history.save returned _ }
-
-  // The history gets only the path that the operator finished, and only once it's been printed.
-  claim before history.save(_, saved) {
-    dialog.build_path returned some(saved) and print_path(saved, _) returned _
-  }
 
   net = load_network(options.network)
   file = history_file(options) catch e { fail Failure.read_failed("{e}") }
