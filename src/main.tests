@@ -111,6 +111,7 @@ test "a path that can't be printed is an error" with scenarios {
     process.close_output()
     process.type_text("W2XYZ\n\n")
     expect process.wait_for_exit(1m) == 3
+    expect read_file(default_history) is none
   })
 }
 
@@ -326,5 +327,90 @@ test "a history that isn't text is reported, and left alone" with scenarios {
     outcome = run_command("net --history past", input: "RELAY")
     expect outcome.exit_code == 2 and outcome.stdout == ""
     expect scenarios.read_file_bytes("past") == [0xff, '\n']
+  })
+}
+
+fn start_confirming(arguments: Str, path: Str) -> HostProcess {
+  app = start_at_terminal(arguments)
+  exchange(app, path, "Reaches:", "hop>")
+  exchange(app, "", "", "[y/n]")
+  app
+}
+
+test "only a yes confirms a path" with scenarios {
+  arguments = each("net", "TERM=dumb net")
+  answer = each("no", "N", "yy", "yes please", "1", "W2XYZ")
+  with_tool(() => {
+    app = start_confirming(arguments, "RELAY")
+    app.type_text("{answer}\r")
+    expect app.wait_for_exit(1s) is none
+    expect app.stdout() == "" and read_file(default_history) is none
+  })
+}
+
+test "runs that are open at once keep each other's paths" with scenarios {
+  with_tool(() => {
+    write_file("past", "AREA-1\n")
+    first = start_confirming("net --history past", "RELAY")
+    second = start_confirming("net --history past", "W2XYZ")
+    expect run_command("net --history past", input: "AREA-2").exit_code == 0
+    expect_ending(second, "YES\r", 0, "W2XYZ\n")
+    expect_ending(first, "y\r", 0, "RELAY\n")
+    expect read_file("past") == "AREA-1\nAREA-2\nW2XYZ\nRELAY\n"
+  })
+}
+
+test "a history that's damaged during a run is left alone" with scenarios {
+  with_tool(() => {
+    app = start_confirming("net --history past", "RELAY")
+    write_file("past", [0xff, '\n'])
+    expect_ending(app, "y\r", 3, "RELAY\n")
+    expect scenarios.read_file_bytes("past") == [0xff, '\n']
+  })
+}
+
+test "a history that was edited by hand keeps its lines, even those that can't be used"
+    with scenarios {
+  with_tool(() => {
+    write_file("past", "\u{feff}w2xyz, area-1\r\nZONE-2\r\n\r\n \nRELAY")
+    expect run_command("net --history past", input: "/recall 3").stdout == "W2XYZ,AREA-1\n"
+    expect read_file("past") == "w2xyz, area-1\nZONE-2\n\n \nRELAY\nW2XYZ AREA-1\n"
+  })
+}
+
+test "a pasted path of several lines is one entry, and confirms nothing" with scenarios {
+  with_tool(() => {
+    app = start_at_terminal()
+    exchange(
+      app,
+      "\u{1b}[200~w2xyz\r\rarea-2\r\n\u{1b}[201~",
+      "Path:        W2XYZ AREA-2\n",
+      "hop>",
+    )
+    expect_ending(app, "/quit\r", 1, "")
+  })
+}
+
+test "a path that's longer than the screen is recalled whole" with scenarios {
+  hops = List.filled_by(500, number => "K{number}AB")
+  with_tool(() => {
+    write_file("net", "ceiling 500")
+    write_file("past", hops.join(" "))
+    app = start_at_terminal("net --history past")
+    exchange(app, "\u{1b}[A", "500 of 500\n", "hop>")
+    exchange(app, "", "", "[y/n]")
+    expect_ending(app, "y\r", 0, hops.join(",") + "\n")
+  })
+}
+
+test "the history is under XDG_STATE_HOME, or else HOME, and one of them is needed" with scenarios {
+  scenarios.run(main, autostart: false, files: [("net", network_file)], () => {
+    expect run_command("HOME=/home/op XDG_STATE_HOME=/state net", input: "RELAY").exit_code == 0
+    expect read_file("/state/relay-path/history") == "RELAY\n"
+    expect read_file(default_history) is none
+
+    homeless = run_command("net", input: "RELAY")
+    expect homeless.exit_code == 2
+      and homeless.stderr.contains("name a history file with --history")
   })
 }
