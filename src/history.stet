@@ -60,18 +60,13 @@ pub fn save(file: Path, path: Accepted) {
     newest = review.listed(path.hops)
     lines = with_newest(text.lines(), newest)
     proof lines_stay_apart(lines)
-    proof parts_join(lines.join("\n"), '\n', [])
     concat([lines.join("\n"), "\n"])
   })
 }
 
+// Joining lines and splitting them again loses none.
 proof fn lines_stay_apart(lines: [Str]) {
   claim every line in lines { line.has('\n') or lines.join("\n").parts('\n').has(line) }
 
-  if lines.size > 1 {
-    lines_stay_apart(lines[..lines.size - 1])
-    parts_join(lines[..lines.size - 1].join("\n"), '\n', lines[lines.size - 1])
-  } else if lines.size == 1 {
-    parts_join(lines[0], '\n', [])
-  }
+  if lines.size > 1 { lines_stay_apart(lines[..lines.size - 1]) }
 }

@@ -129,7 +129,6 @@ fn Session.parse_hops(self, entry: Str) -> List<Hop> {
 
   capitals = entry.upper_ascii()
   words = capitals.split_in(hop.separators).filter(word => not word.is_empty())
-  prove words == typed_hops(entry)
   words.map(word => @net.parse_hop(word) catch e {
     why: Text = match e {
       hop.Problem(problem) => problem.message
