@@ -9,6 +9,9 @@
   Some networks read a bare `AREA` as `AREA-0` instead.
 - **May a path go on with aliases after a spent one?** The spec refuses only named stations there,
   so `AREA-0,WIDE-2` is accepted, with a warning, and counts as 2 hops.
+- **Should hops in the transmit format count?** Here, the format is only text. So with
+  `--format '{path},AREA-7'`, or with `{path}` twice, the printed line can take more hops than the
+  ceiling. Rules 3 and 4 cover the path that's built at the prompt.
 
 ## Rules that must always hold
 1. A hop that's parsed is written back as the same text.
@@ -33,6 +36,7 @@
   path is refused only when it's finished.
 - An entry with a malformed or unknown hop adds nothing, and comes back on the line for editing.
 - A recalled path is checked against the network file as it is now.
+- In a pipe, an empty line finishes the path too, and any lines after it aren't read.
 - Piped paths are saved too. A path that's used again moves to the newest place in the history,
   which is never trimmed.
 - If the history can't be saved, the path is still printed.

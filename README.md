@@ -54,20 +54,50 @@ It exits with 0 for a path, 1 for no path, 2 for a bad option or file, and 3 if 
 printed or saved.
 
 ## What's proved
+The proofs run from the network file's text and the lines that you enter to the text that's shown,
+printed and saved. They rely on Stet's own libraries, as for splitting text and for reading and
+replacing a file, and they don't say that the program never panics.
+
+**Hops and the network file**
 - A hop that's parsed is written back as the same text. The prompt puts it in capitals first.
-- A hop is an alias exactly when its name is among the network's aliases.
-- The hop total is one for each named station plus each alias's count, or one if it has no count.
-- The named stations after an alias with a count of 0 are unreachable, and the others are reached.
-- A path is accepted, unchanged, exactly when it has a hop, is within the ceiling and has no
-  unreachable station. Only an accepted path is printed.
-- An entry that's refused leaves the path as it was.
-- At a terminal, a path is finished only after the confirming question returns yes. Only that path
-  is saved, and only after it's printed.
-- The list of history lines that's saved has every line that was read, and the new path once, last.
+- The prompt takes a hop exactly when it's well formed, and is an honored alias, a heard station or
+  shaped like a callsign. It's an alias exactly when its name is among the network's aliases.
+- If the network file is accepted, the ceiling, aliases and stations are just those written in it.
+
+**Entries**
+- An entry with no mistake adds exactly the hops that were typed, in order, after those already
+  there. One that's refused leaves the path as it was.
+- `/undo` removes the last hop, `/clear` removes them all, and `/recall N` replaces them with the
+  hops on the Nth newest line of the history. No other command changes the path.
+- Each line that's read is entered once, as it was read. In a pipe, a mistake means no path.
+
+**What you're shown**
+- Each of those changes is followed by a review of the path as it now is.
+- Its Hops row has one for each named station plus each alias's count, or one if it has no count.
+  It says OVER THE CEILING exactly when that's so.
+- Its UNREACHABLE row lists just the named stations after an alias with a count of 0, and is left
+  out if there are none. The Reaches row lists the others.
+
+**What's printed**
+- Finishing accepts the path, unchanged, exactly when it has a hop, is within the ceiling and has no
+  unreachable station.
+- At a terminal, the question names that path, and it's used only if the question returns yes.
+- That path is then written to standard output, once, with all its hops in order in your format. No
+  other path is. The proof counts only the hops that go in `{path}`, and not any that you write in
+  `--format` or `--separator`.
+
+**What's saved**
+- Only that path is saved, and only after it's printed. Nothing else writes a file.
+- The text that replaces the history has every line that the file had at the time of saving, and
+  ends with the new path on a line of its own.
 
 ## What's only tested
-- Reading the network file, splitting an entry into hops, and that well-formed hops are parsed.
-- Turning the total, the stations and the finished path into the text that you see.
-- Completion, recall, the commands, telling a terminal from a pipe, and reading keys and answers.
+Whole runs are compared with a plain model of the spec (src/model.tests), through a pipe and at a
+terminal. That and the other tests cover:
+- That a good network file is accepted, and a bad one is refused.
+- Reading keys and lines, which answers mean yes, completion, Up, `/find` and `/history`.
+- The Not heard and Stops at rows, the messages for mistakes, and the exit codes.
 - That a message on an accepted path, relayed one hop at a time, meets every named station.
-- That the history file survives a crash, a power cut, and two runs saving at once.
+- Which file is the history, that its lines keep their order and a reused path isn't repeated, and
+  that a saved path is recalled as the same hops.
+- That the history file survives a crash, a power cut, and several runs saving at once.
