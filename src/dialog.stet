@@ -24,6 +24,9 @@ pub fn build_path(edit draft: Session, is_attended: Bool) -> Accepted? {
 
   claim if succeeds and result is some(path) { last Session.enter returned :finished(path) }
 
+  // A script never gets a path after a mistake.
+  claim if not is_attended and succeeds and result is not none { Session.enter never failed }
+
   // Every reply is shown.
   claim after Session.enter(_, _) returned :shown(text) { io.print_error(text) called }
 
@@ -34,6 +37,10 @@ fn converse(edit draft: Session) -> Accepted? {
   // Each line is entered once, as it was typed.
   claim before Session.enter(_, line) {
     last ask.entry returned some(line) and ask.entry.calls.size == Session.enter.calls.size + 1
+  }
+
+  claim if succeeds and last ask.entry returned some(_) {
+    ask.entry.calls.size == Session.enter.calls.size
   }
 
   // A yes always gives the path.
@@ -74,12 +81,12 @@ fn follow_script(edit draft: Session) -> Accepted? {
       and ask.plain_line.calls.size == Session.enter.calls.size + 1
   }
 
-  // A script gets its path exactly when it finishes one, and never after a mistake.
+  claim if succeeds { ask.plain_line.calls.size == Session.enter.calls.size }
+
+  // A script gets its path exactly when it finishes one.
   claim if succeeds {
     (result is not none) == (Session.enter returned :finished(_))
   }
-
-  claim if succeeds and result is not none { Session.enter never failed }
 
   loop {
     line = ask.plain_line() else "/done"

@@ -52,7 +52,9 @@ claim never uses Stdout except [
 
 // The history gets only the path that the operator finished, and only once it's been printed.
 claim before history.save(_, saved) {
-  dialog.build_path returned some(saved) and print_path(saved, _) returned _
+  dialog.build_path returned some(saved)
+    and print_path(saved, _) returned _
+    and io.write_stdout returned _
 }
 
 // Nothing else writes a file. `default_file` makes the history's folder.
@@ -88,6 +90,8 @@ fn load_history(file: Path, network_file: cli.File) -> List<Text> {
 }
 
 fn print_path(path: Accepted, options: Options) {
+  claim io.write_stdout called
+
   line = transmit.Format { template: options.format, separator: options.separator }.write(path)
   io.write_stdout("{line}\n") catch e { fail Failure.write_failed("the path wasn't printed: {e}") }
 }
