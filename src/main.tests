@@ -1,4 +1,5 @@
 // These tests run the real main on a simulated machine.
+import file_details
 import extra/tui
 import server/scenarios {
   CommandResult, HostProcess, becomes_true, check_all_or_nothing, check_concurrent, read_file,
@@ -291,6 +292,19 @@ test "the network file is never used as the history" with scenarios {
 test "a path that can't be saved is still printed, but that's an error" with scenarios {
   with_tool(() => {
     outcome = run_command("net --history nowhere/past", input: "RELAY")
+    expect outcome.exit_code == 3 and outcome.stdout == "RELAY\n"
+    expect outcome.stderr.contains("the path wasn't saved")
+  })
+}
+
+test "a path is still printed if the home folder is read-only" with scenarios {
+  with_tool(() => {
+    scenarios.main_host().run_function(() => {
+      io.make_folders("/home/op")
+      file_details.chmod("/home/op", 0o555)
+    })
+
+    outcome = run_command("net", input: "RELAY")
     expect outcome.exit_code == 3 and outcome.stdout == "RELAY\n"
     expect outcome.stderr.contains("the path wasn't saved")
   })
