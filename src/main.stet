@@ -57,8 +57,8 @@ claim before history.save(_, saved) {
     and io.write_stdout returned _
 }
 
-// Nothing else writes a file. `default_file` makes the history's folder.
-claim never uses files except [files.read, history.save, history.default_file]
+// Nothing else changes the disk, so one that can't be written never costs the operator a path.
+claim never uses files except [files.read, history.save]
 
 spec fn is_allowed_by(file: cli.File, path: Accepted) -> Bool {
   any load_network(_) returned net {
