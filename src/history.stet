@@ -4,15 +4,14 @@ import settings
 import ./review
 import ./route { Accepted }
 
-// Makes the file's folder, if it's missing.
-pub fn default_file() -> Path {
-  claim never uses files except [io.make_private_folders]
+// Where the history is kept. The program makes its own folder, but not one that the operator names.
+pub data Place { file: Path, own_folder: Path? = none }
 
+pub fn default_place() -> Place {
   folder = settings.path("XDG_STATE_HOME/relay-path")
     else settings.path("HOME/.local/state/relay-path")
     else fail settings.invalid("HOME", "it isn't set, so name a history file with --history")
-  io.make_private_folders(folder)
-  "{folder}/history"
+  Place { file: "{folder}/history", own_folder: folder }
 }
 
 pub fn load(file: Path) -> List<Text> {
@@ -39,12 +38,14 @@ fn with_newest(lines: [Str], newest: Str) -> List<Str> {
 }
 
 // This reads the file again, since another run may have saved a path while this one was built.
-pub fn save(file: Path, path: Accepted) {
-  claim never uses files except [io.update]
-  claim before io.update(name) { name == file }
+pub fn save(place: Place, path: Accepted) {
+  claim never uses files except [io.make_private_folders, io.update]
+  claim before io.update(name) { name == place.file }
   claim if succeeds { io.update returned _ }
 
-  io.update(file, saved => {
+  if place.own_folder is some(folder) { io.make_private_folders(folder) }
+
+  io.update(place.file, saved => {
     // Every line that the file has now is a line of the text that replaces it.
     claim if succeeds {
       (saved else []).utf8() is some(had)
@@ -56,7 +57,7 @@ pub fn save(file: Path, path: Accepted) {
       ("\n" + result).ends_with("\n" + review.listing(path.hops) + "\n")
     }
 
-    text = (saved else []).utf8() else fail io.error(file, :not_utf8)
+    text = (saved else []).utf8() else fail io.error(place.file, :not_utf8)
     newest = review.listed(path.hops)
     lines = with_newest(text.lines(), newest)
     proof lines_stay_apart(lines)

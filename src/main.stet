@@ -77,8 +77,9 @@ fn load_network(file: cli.File) -> Network {
   network.parse(text) catch invalid { fail Failure.read_failed("{file.text()}: {invalid.message}") }
 }
 
-fn history_file(options: Options) -> Path {
-  if options.history is some(named) { named.path() } else { history.default_file() }
+fn history_place(options: Options) -> history.Place {
+  named = options.history else return history.default_place()
+  history.Place { file: named.path() }
 }
 
 fn load_history(file: Path, network_file: cli.File) -> List<Text> {
@@ -120,8 +121,8 @@ fn run(options: Options) -> Bool {
   claim if succeeds and result { io.write_stdout returned _ and history.save returned _ }
 
   net = load_network(options.network)
-  file = history_file(options) catch e { fail Failure.read_failed("{e}") }
-  earlier = load_history(file, options.network) catch io.Error(e) {
+  place = history_place(options) catch e { fail Failure.read_failed("{e}") }
+  earlier = load_history(place.file, options.network) catch io.Error(e) {
     fail Failure.read_failed(e.unquoted())
   }
 
@@ -132,7 +133,7 @@ fn run(options: Options) -> Bool {
 
   path = finished else return false
   print_path(path, options)
-  history.save(file, path) catch e {
+  history.save(place, path) catch e {
     fail Failure.write_failed("the path wasn't saved: {e.unquoted()}")
   }
 
