@@ -70,6 +70,7 @@ replacing a file, and they don't say that the program never panics.
 - `/undo` removes the last hop, `/clear` removes them all, and `/recall N` replaces them with the
   hops of the Nth newest path in the history, as it was at the start. No other command changes them.
 - Each line that's read is entered once, as it was read. In a pipe, a mistake means no path.
+- Each entry starts from the path that the one before it left, even after you answer no.
 
 **What you're shown**
 - Each of those changes is followed by a review of the path as it now is.
@@ -96,7 +97,6 @@ Whole runs are compared with a plain model of the spec (src/model.tests), throug
 terminal. That and the other tests cover:
 - That a good network file is accepted, and a bad one is refused.
 - Reading keys and lines, which answers mean yes, completion, Up, `/find` and `/history`.
-- That the dialog carries the same path from one entry to the next.
 - The Not heard and Stops at rows, the messages for mistakes, and the exit codes.
 - That a message on an accepted path, relayed one hop at a time, meets every named station.
 - Which file is the history, that its lines keep their order and a reused path isn't repeated, and

@@ -27,6 +27,14 @@ pub fn build_path(edit draft: Session, is_attended: Bool) -> Accepted? {
   // A script never gets a path after a mistake.
   claim if not is_attended and succeeds and result is not none { Session.enter never failed }
 
+  // Each entry starts from the path that the last good entry left, so no hop is lost between them.
+  claim before Session.enter(current, _) {
+    (Session.enter returned _ or current.hops == (old draft).hops)
+      and after Session.enter(left, _) returned _ {
+        Session.enter returned _ or current.hops == left.hops
+      }
+  }
+
   // Every reply is shown.
   claim after Session.enter(_, _) returned :shown(text) { io.print_error(text) called }
 
