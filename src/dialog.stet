@@ -24,6 +24,9 @@ pub fn build_path(edit draft: Session, is_attended: Bool) -> Accepted? {
 
   claim if succeeds and result is some(path) { last Session.enter returned :finished(path) }
 
+  // Nothing is entered after a yes, so it can't be used for another path.
+  claim before Session.enter(_, _) { ask.confirmation never returned some(true) }
+
   // A script never gets a path after a mistake.
   claim if not is_attended and succeeds and result is not none { Session.enter never failed }
 
