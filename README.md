@@ -88,9 +88,10 @@ replacing a file, and they don't say that the program never panics.
   `--format` or `--separator`.
 
 **What's saved**
-- Only that path is saved, and only after it's printed. Nothing else writes a file.
-- The text that replaces the history has every line that the file had at the time of saving, and
-  ends with the new path on a line of its own.
+- Only that path is saved, and only after it's printed. Nothing else changes the disk.
+- It's saved once, in the history that was read at the start.
+- The text that replaces the history has the lines that the file had at the time of saving, in their
+  order, and then the new path. A line that's the same as the new path isn't repeated.
 
 ## What's only tested
 Whole runs are compared with a plain model of the spec (src/model.tests), through a pipe and at a
@@ -99,6 +100,5 @@ terminal. That and the other tests cover:
 - Reading keys and lines, which answers mean yes, completion, Up, `/find` and `/history`.
 - The Not heard and Stops at rows, the messages for mistakes, and the exit codes.
 - That a message on an accepted path, relayed one hop at a time, meets every named station.
-- Which file is the history, that its lines keep their order and a reused path isn't repeated, and
-  that a saved path is recalled as the same hops.
+- Which file is the history, and that a saved path is recalled as the same hops.
 - That the history file survives a crash, a power cut, and several runs saving at once.

@@ -43,6 +43,9 @@ pub fn save(place: Place, path: Accepted) {
   claim before io.update(name) { name == place.file }
   claim if succeeds { io.update returned _ }
 
+  // There's no second write to undo what's claimed of the first.
+  claim io.update.calls.size <= 1
+
   if place.own_folder is some(folder) { io.make_private_folders(folder) }
 
   io.update(place.file, saved => {
@@ -55,6 +58,13 @@ pub fn save(place: Place, path: Accepted) {
     // The new path is a whole line, at the end.
     claim if succeeds {
       ("\n" + result).ends_with("\n" + review.listing(path.hops) + "\n")
+    }
+
+    // Nothing else is added, and the other lines keep their order.
+    claim if succeeds {
+      added = review.listing(path.hops)
+      (saved else []).utf8() is some(had)
+        and result == (had.lines().filter(line => line != added) + [added]).join("\n") + "\n"
     }
 
     text = (saved else []).utf8() else fail io.error(place.file, :not_utf8)

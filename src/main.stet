@@ -111,6 +111,9 @@ fn run(options: Options) -> Bool {
       and history.load returned start.earlier
   }
 
+  // The path is saved in the history that it could have been recalled from.
+  claim before history.save(place, _) { history.load(place.file) returned _ }
+
   // A terminal is never treated as a pipe, which would skip the confirmation.
   claim before dialog.build_path(_, is_attended) {
     Terminal.is_terminal(:input) returned is_attended
