@@ -38,6 +38,16 @@ test "each entry is reviewed, and only the path goes to standard output" with sc
   })
 }
 
+const example_network: [u8] = embed "../network.example"
+
+test "the README's piped example works on the example network" with scenarios {
+  with_tool(() => {
+    write_file("net", example_network)
+    outcome = run_command(`net --format 'UNPROTO APRS VIA {path}'`, input: "hilltop wide2-2\n")
+    expect outcome.exit_code == 0 and outcome.stdout == "UNPROTO APRS VIA HILLTOP,WIDE2-2\n"
+  })
+}
+
 test "a script with a mistake in it gets no path" with scenarios {
   input = each("", "W2XYZ\nARAE-2\nRELAY\n", "AREA-6\n", "AREA-0\nW2XYZ\n", "W2XYZ\n/quit\n")
   with_tool(() => {
