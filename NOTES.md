@@ -8,10 +8,25 @@
 - **What does an alias without a count cost?** Here, one hop, as `RELAY` does on packet networks.
   Some networks read a bare `AREA` as `AREA-0` instead.
 - **May a path go on with aliases after a spent one?** The spec refuses only named stations there,
-  so `AREA-0,WIDE-2` is accepted, with a warning, and counts as 2 hops.
+  so `AREA-0,WIDE-2` is accepted, with a warning, and counts as 2 hops. So is `AREA-0` alone, which
+  counts as 0. No repeater relays either, so both could be refused instead.
 - **Should hops in the transmit format count?** Here, the format is only text. So with
   `--format '{path},AREA-7'`, or with `{path}` twice, the printed line can take more hops than the
-  ceiling. Rules 3 and 4 cover the path that's built at the prompt.
+  ceiling, and `--format 'AREA-0,{path}'` strands every station without a warning. A separator such
+  as `0` turns `AREA-3` into `AREA-30`. Rules 3 and 4 cover the path that's built at the prompt.
+  Refusing a format that names an alias would catch most of this, but also a message that has the
+  word RELAY in it.
+- **Should an empty line finish a piped path?** Here it does, as at a terminal, and later lines
+  aren't read. So a file with a stray empty line between `RELAY` and `AREA-2` gives just `RELAY`,
+  with exit code 0 and no warning. Empty lines could be skipped in a pipe instead, and then a program
+  that keeps the pipe open would have to send `/done`.
+- **May a path name a station that hasn't been heard?** Here, yes, if it looks like a callsign. So
+  a slip such as `WID2E-2` or `K1ABCAREA-3` is accepted as one hop and listed under Reaches. Only the
+  Not heard row warns of it. Taking only the stations in the network file would stop that.
+- **Should a history that can't be read stop the run?** Here it does, with exit code 2 and no path,
+  until it's mended or `--history` names another. That includes one that isn't UTF-8, a default one
+  that's a link out of its folder, and a HOME that's unset or isn't a folder. The run could warn
+  and go on without a history instead.
 
 ## Rules that must always hold
 1. A hop that's parsed is written back as the same text.
@@ -36,7 +51,8 @@
   path is refused only when it's finished.
 - An entry with a malformed or unknown hop adds nothing, and comes back on the line for editing.
 - A recalled path is checked against the network file as it is now.
-- In a pipe, an empty line finishes the path too, and any lines after it aren't read.
+- A terminal that can't edit lines, as with TERM=dumb, has no Tab or Up, and doesn't bring a refused
+  entry back. Ctrl-C there ends the program by its signal, and not with exit code 1.
 - Piped paths are saved too. A path that's used again moves to the newest place in the history,
   which is never trimmed.
-- If the history can't be saved, the path is still printed.
+- If the history can't be saved, or its folder can't be made, the path is still printed.

@@ -44,8 +44,11 @@ The network file has one `ceiling NUMBER` line, and any number of `alias NAME` a
 them. Paths are saved in `--history FILE`, or else in relay-path/history under `$XDG_STATE_HOME` or
 ~/.local/state.
 
-Only the finished path goes to standard output. Entries can be piped in, and then the end of the
-input finishes the path, nothing is asked, and the first mistake ends the run:
+Only the finished path goes to standard output, and the reviews and messages go to standard error.
+Don't redirect that while you type, or you'll get the prompt on standard output and no reviews.
+
+Entries can be piped in. Then nothing is asked, the first mistake ends the run, and the path is
+finished at the end of the input or at the first empty line:
 
     $ echo 'hilltop wide2-2' | tmp/main network.example --format 'UNPROTO APRS VIA {path}' 2>/dev/null
     UNPROTO APRS VIA HILLTOP,WIDE2-2
