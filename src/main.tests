@@ -57,6 +57,24 @@ test "a script with a mistake in it gets no path" with scenarios {
   })
 }
 
+test "a stray empty line in a pipe loses no hops" with scenarios {
+  input = each("HILLTOP\n\nWIDE2-2\n", "\nHILLTOP\n\n \t\nWIDE2-2\n\n/done\nAREA-1\n")
+  with_tool(() => {
+    write_file("net", example_network)
+    outcome = run_command("net --history past", input: input)
+    expect outcome.exit_code == 0 and outcome.stdout == "HILLTOP,WIDE2-2\n"
+    expect read_file("past") == "HILLTOP WIDE2-2\n"
+  })
+}
+
+test "a stray empty line in a pipe hides no unreachable station" with scenarios {
+  with_tool(() => {
+    outcome = run_command("net --history past", input: "area-0\n\nw2xyz\n")
+    expect outcome.exit_code == 1 and outcome.stdout == ""
+    expect outcome.stderr.contains("UNREACHABLE: W2XYZ") and read_file("past") is none
+  })
+}
+
 test "an entry that isn't UTF-8 is a mistake" with scenarios {
   with_tool(() => {
     expect run_command("net", input: ['K', 0xff, '\n']) == CommandResult {
