@@ -2,6 +2,7 @@
 // the finished path.
 import io
 import ./ask
+import ./hop
 import ./review
 import ./route { Accepted }
 import ./session { Session }
@@ -29,6 +30,12 @@ pub fn build_path(edit draft: Session, is_attended: Bool) -> Accepted? {
 
   // A script never gets a path after a mistake.
   claim if not is_attended and succeeds and result is not none { Session.enter never failed }
+
+  // Nor does it get one that stops short: only /done or the end of the input finishes it.
+  claim if not is_attended and succeeds and result is not none {
+    last ask.plain_line returned typed
+      and if typed is some(line) { hop.capitals(line).word_list() is ["/DONE"] }
+  }
 
   // Each entry starts from the path that the last good entry left, so no hop is lost between them.
   claim before Session.enter(current, _) {

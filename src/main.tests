@@ -123,6 +123,30 @@ test "piped runs match a simple model of the spec" (runs: Runs) with scenarios {
   with_tool(() => check_runs(runs, check_piped_run))
 }
 
+table Blank      | text: Str {
+  empty          | ""
+  spaces         | "  "
+  tab            | " \t"
+  crlf           | "\r"
+  page_break     | "\u{b}\u{c}"
+  unicode_spaces | "\u{a0}\u{3000}"
+}
+
+test "blank lines change nothing in a piped run" (run: Run, strays: List<(u8, Blank)>)
+    with scenarios {
+  lines = run.entries.map(entry => run.line(entry)).filter(line => not line.is_empty())
+  var padded = copy lines
+  for (place, blank) in strays { padded.insert(Int(place) % (padded.size + 1), blank.text) }
+
+  with_tool(() => {
+    write_file("net", run.network_file())
+    for name in ["plain", "padded"] { write_file(name, Model {}.history_file()) }
+    expect run_command("net --history padded", input: padded.join("\n"))
+      == run_command("net --history plain", input: lines.join("\n"))
+    expect read_file("padded") == read_file("plain")
+  })
+}
+
 test "a network file that can't be used is reported" with scenarios {
   with_tool(() => {
     expect run_command("gone")
