@@ -16,10 +16,6 @@
   as `0` turns `AREA-3` into `AREA-30`. Rules 3 and 4 cover the path that's built at the prompt.
   Refusing a format that names an alias would catch most of this, but also a message that has the
   word RELAY in it.
-- **Should an empty line finish a piped path?** Here it does, as at a terminal, and later lines
-  aren't read. So a file with a stray empty line between `RELAY` and `AREA-2` gives just `RELAY`,
-  with exit code 0 and no warning. Empty lines could be skipped in a pipe instead, and then a program
-  that keeps the pipe open would have to send `/done`.
 - **May a path name a station that hasn't been heard?** Here, yes, if it looks like a callsign. So
   a slip such as `WID2E-2` or `K1ABCAREA-3` is accepted as one hop and listed under Reaches. Only the
   Not heard row warns of it. Taking only the stations in the network file would stop that.
@@ -37,6 +33,7 @@
 5. A path that breaks neither of those two rules is accepted, with my hops in my order.
 6. At a terminal, nothing goes into my history until I've confirmed it. Saving a path never loses an
    earlier one.
+7. Empty lines in piped input, wherever they are, never change the path or the exit code.
 
 ## Other rules
 - A name has letters and digits, and may end in a dash and a number with no leading zero. On a
@@ -53,6 +50,7 @@
 - A recalled path is checked against the network file as it is now.
 - A terminal that can't edit lines, as with TERM=dumb, has no Tab or Up, and doesn't bring a refused
   entry back. Ctrl-C there ends the program by its signal, and not with exit code 1.
+- A piped line is skipped if it has only white space of any kind, even no-break or zero-width spaces.
 - Piped paths are saved too. A path that's used again moves to the newest place in the history,
   which is never trimmed.
 - If the history can't be saved, or its folder can't be made, the path is still printed.

@@ -37,7 +37,7 @@ The network file has one `ceiling NUMBER` line, and any number of `alias NAME` a
 | Up, Ctrl-R | Brings an earlier path onto the line |
 | `/history`, `/recall N` | Lists earlier paths, or starts again from one. 1 is the newest |
 | `/undo`, `/clear` | Removes the last hop, or all of them |
-| An empty line, or `/done` | Finishes the path, unless it's over the ceiling or has an unreachable station |
+| `/done`, or at a terminal an empty line | Finishes the path, unless it's over the ceiling or has an unreachable station |
 | `/quit`, Ctrl-C, Ctrl-D | Leaves without a path |
 
 `--format` is the line to print, with `{path}` where the hops go, and `--separator` goes between
@@ -47,8 +47,8 @@ them. Paths are saved in `--history FILE`, or else in relay-path/history under `
 Only the finished path goes to standard output, and the reviews and messages go to standard error.
 Don't redirect that while you type, or you'll get the prompt on standard output and no reviews.
 
-Entries can be piped in. Then nothing is asked, the first mistake ends the run, and the path is
-finished at the end of the input or at the first empty line:
+Entries can be piped in. Then nothing is asked, blank lines are skipped, and the first mistake ends
+the run. The path is finished by `/done`, after which no line is entered, or by the end of the input:
 
     $ echo 'hilltop wide2-2' | tmp/main network.example --format 'UNPROTO APRS VIA {path}' 2>/dev/null
     UNPROTO APRS VIA HILLTOP,WIDE2-2
@@ -72,7 +72,8 @@ replacing a file, and they don't say that the program never panics.
   there. One that's refused leaves the path as it was.
 - `/undo` removes the last hop, `/clear` removes them all, and `/recall N` replaces them with the
   hops of the Nth newest path in the history, as it was at the start. No other command changes them.
-- Each line that's read is entered once, as it was read. In a pipe, a mistake means no path.
+- Each line that's read is entered once, as it was read, except that a pipe's blank lines never are.
+- In a pipe, only `/done` or the end of the input finishes the path, and a mistake means no path.
 - Each entry starts from the path that the one before it left, even after you answer no.
 
 **What you're shown**

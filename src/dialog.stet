@@ -89,17 +89,24 @@ fn converse(edit draft: Session) -> Accepted? {
   }
 }
 
+// Whether a call that read a line gave a blank one.
+spec fn gave_blank(outcome: Text??) -> Bool { outcome is some(some(line)) and line.is_blank() }
+
 // Takes entries from a pipe or a file, whose end finishes the path. Nobody is there to put a
 // mistake right, so the first one ends the run. Skipping it would give a path with a hop missing.
 fn follow_script(edit draft: Session) -> Accepted? {
-  // Each line is entered once, as it was read.
+  // Each line that isn't blank is entered once, as it was read.
   claim before Session.enter(_, line) {
     last ask.plain_line returned typed
       and line == (typed else "/done")
-      and ask.plain_line.calls.size == Session.enter.calls.size + 1
+      and not line.is_blank()
+      and ask.plain_line.calls.count(call => not gave_blank(call.result))
+        == Session.enter.calls.size + 1
   }
 
-  claim if succeeds { ask.plain_line.calls.size == Session.enter.calls.size }
+  claim if succeeds {
+    ask.plain_line.calls.count(call => not gave_blank(call.result)) == Session.enter.calls.size
+  }
 
   // A script gets its path exactly when it finishes one.
   claim if succeeds {
@@ -108,6 +115,9 @@ fn follow_script(edit draft: Session) -> Accepted? {
 
   loop {
     line = ask.plain_line() else "/done"
+    if line.is_blank() { continue }
+
+    proof has_a_word(line)
     reply = draft.enter(line) catch mistake {
       io.print_error(mistake.message)
       return none
@@ -119,4 +129,23 @@ fn follow_script(edit draft: Session) -> Accepted? {
       :quit => return none
     }
   }
+}
+
+// The session finishes the path at a line with no words, and each of those is blank.
+proof fn has_a_word(line: Str) {
+  require not line.is_blank()
+  claim hop.capitals(line).word_list().size > 0
+
+  if hop.capitals(line).word_list().size == 0 {
+    prove every at in 0..line.size { hop.capitals(line)[at].is_space() }
+    prove every at in 0..line.size { line[at].is_space() }
+    spaces_are_blank(line)
+  }
+}
+
+proof fn spaces_are_blank(bytes: [u8]) {
+  require every byte in bytes { byte.is_space() }
+  claim every code in utf8_chars(bytes) { is_blank_char(code) }
+
+  if bytes.size > 0 { spaces_are_blank(bytes[1..]) }
 }

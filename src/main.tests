@@ -87,7 +87,9 @@ test "an entry that isn't UTF-8 is a mistake" with scenarios {
 // Gives a run its entries through a pipe, and compares all that it writes with the model.
 fn check_piped_run(run: Run, edit operator: Model) {
   var expected = CommandResult { exit_code: 1 }
-  for entry in run.entries + [:decline] {
+
+  // Empty lines are skipped, and the end of the input finishes the path.
+  for entry in run.entries.filter(entry => entry is not :empty_line) + [:done] {
     match operator.enter(entry, run.ceiling) {
       :shown(text) => expected.stderr.add("{text}\n")
       :refused(why) => {
@@ -162,7 +164,7 @@ test "a path that can't be printed is an error" with scenarios {
   with_tool(() => {
     process = start_command("net")
     process.close_output()
-    process.type_text("W2XYZ\n\n")
+    process.type_text("W2XYZ\n/done\n")
     expect process.wait_for_exit(1m) == 3
     expect read_file(default_history) is none
   })
@@ -238,7 +240,7 @@ fn exchange(app: HostProcess, line: Str, reply: Str, question: Str) {
 
 fn check_attended_run(run: Run, edit operator: Model, has_editor: Bool) {
   app = start_at_terminal("{if has_editor { "" } else { "TERM=dumb " }}net --history past")
-  for index, entry in run.entries + [:decline] {
+  for index, entry in run.entries + [:empty_line] {
     match operator.enter(entry, run.ceiling) {
       :shown(text) => exchange(app, run.line(entry), "{text}\n", "hop>")
       :refused(why) => {
@@ -246,7 +248,7 @@ fn check_attended_run(run: Run, edit operator: Model, has_editor: Bool) {
         if has_editor { app.type_text("\u{15}") }  // Ctrl-U erases the hops that came back.
       }
       :finished => {
-        exchange(app, "", "", "Save and use {model.joined(operator.path, " ")}?")
+        exchange(app, run.line(entry), "", "Save and use {model.joined(operator.path, " ")}?")
         expect read_file("past") == operator.history_file() and app.stdout() == ""
         if index == run.entries.size {
           expect_ending(app, "y\r", 0, "{model.joined(operator.path, ",")}\n")
@@ -277,7 +279,8 @@ const menu: List<model.Entry> = [
   :undo,
   :clear,
   :recall(3),
-  :decline,
+  :done,
+  :empty_line,
 ]
 
 test "every run of three entries from a menu matches the model" with scenarios {

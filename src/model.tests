@@ -29,7 +29,9 @@ pub type Entry =
   | clear
   | recall(Age)
   | history
-  | decline  // an empty line, and then no, if there's a question
+  // At a terminal, the operator answers no if either of these brings a question.
+  | done
+  | empty_line
 
 pub type Entries = List<Entry> where it.size <= 8
 
@@ -50,7 +52,8 @@ pub fn Run.line(self, entry: Entry) -> Text {
     :clear => "/CLEAR"
     :recall(age) => "/RECALL {age}"
     :history => "/HISTORY"
-    :decline => ""
+    :done => "/DONE"
+    :empty_line => ""
   }
 
   if @is_lower_case { line.lower_ascii() } else { line }
@@ -90,7 +93,7 @@ pub fn Model.enter(edit self, entry: Entry, ceiling: Int) -> Response {
         List.filled_by(@earlier.size, at => "   {@earlier.size - at}  {joined(@earlier[at], " ")}")
       return :shown(rows.join("\n"))
     }
-    :decline => return @finish(ceiling)
+    :done | :empty_line => return @finish(ceiling)
   }
 
   :shown(review(trip(@path), ceiling))

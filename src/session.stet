@@ -27,7 +27,7 @@ const help = """
     /recall N   start again from one of them, where 1 is the newest
     /undo       remove the last hop
     /clear      remove all the hops
-    /done       finish the path, as an empty line does
+    /done       finish the path, as an empty line does at a terminal
     /quit       leave without a path
   """
 
