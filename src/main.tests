@@ -186,6 +186,62 @@ test "a format that would lose the hops, or run them together, is refused" with 
   })
 }
 
+// The input stays open and empty, so the refusal has to come before any entry is read.
+fn expect_refusal(options: Str, message: Str) {
+  with_tool(() => {
+    write_file("net", example_network)
+    process = start_command("net --history past {options}")
+    expect process.wait_for_exit(1m) == 2
+    expect process.stderr() == "relay-path: {message}\n"
+    expect process.stdout() == "" and read_file("past") is none
+  })
+}
+
+test "a format that would repeat the hops is refused" with scenarios {
+  format = each(`{path},{path}`, `{path}{path}`, `{path} {path} {path}`)
+  expect_refusal("--format '{format}'", `--format: can't have {path} more than once`)
+}
+
+test "a format that would run into a hop is refused" with scenarios {
+  edge = each("0", "x", "Z", "-")
+  expect_refusal(
+    each("--format '\{path}{edge}'", "--format ' {edge}\{path}'"),
+    `--format: can't have a letter, a digit or a dash next to {path}`,
+  )
+}
+
+test "a separator that would run into a hop is refused" with scenarios {
+  edge = each("0", "x", "Z", "-")
+  expect_refusal(
+    each("--separator '{edge},'", "--separator ',{edge}'", "--separator '{edge}'"),
+    "--separator: can't begin or end with a letter, a digit or a dash",
+  )
+}
+
+test "a format or separator that names an alias is refused" with scenarios {
+  (option, text, alias) = each(
+    ("--format", `{path},AREA-7`, "AREA"),
+    ("--format", `AREA-0,{path}`, "AREA"),
+    ("--format", `area-0,{path}`, "AREA"),
+    ("--format", `{path}:éWide2_`, "WIDE2"),
+    ("--separator", ",N0CALL-relay,", "RELAY"),
+    ("--separator", "relay", "RELAY"),
+  )
+  expect_refusal("{option} '{text}'", "{option}: can't name the alias {alias}")
+}
+
+test "a format may have callsigns, and words that only resemble an alias" with scenarios {
+  with_tool(() => {
+    write_file("net", concat([example_network, "alias PATH\n"]))
+    outcome = run_command(
+      `net --history past --format 'N0CALL-9>APRS,{path}:AREAS' --separator ' via '`,
+      input: "hilltop path-2\n",
+    )
+    expect outcome.exit_code == 0 and outcome.stdout == "N0CALL-9>APRS,HILLTOP via PATH-2:AREAS\n"
+    expect read_file("past") == "HILLTOP PATH-2\n"
+  })
+}
+
 // Standard output is a pipe, as it is in `path=$(relay-path net)`.
 fn start_at_terminal(arguments: Str = "net") -> HostProcess {
   app = start_command(arguments, has_piped_output: true, has_terminal: true)
