@@ -41,6 +41,19 @@ claim before io.write_stdout(bytes) {
   }
 }
 
+// The format and separator don't change that path, for someone who reads the line back.
+claim before io.write_stdout(bytes) {
+  any cli.read<Options>(_, _, _, _, _) returned options {
+    any dialog.build_path(_, _) returned some(path) {
+      any load_network(_) returned net {
+        is_read_from(options.network, net)
+          and bytes.strip_suffix("\n") is some(line)
+          and transmit.reads_as(line, path.hops, options.format, options.separator, net.aliases)
+      }
+    }
+  }
+}
+
 // The others write --help, and the prompt when standard error isn't a terminal.
 claim never uses Stdout except [
   io.write_stdout,

@@ -242,6 +242,53 @@ test "a format may have callsigns, and words that only resemble an alias" with s
   })
 }
 
+// None of these spells a station of the path, so any that's in the line came from the path.
+table Piece   | text: Str {
+  comma       | ","
+  space       | " "
+  accent      | "é"
+  dash        | "-"
+  digit       | "0"
+  letter      | "s"
+  callsign    | "N0CALL"
+  alias       | "AREA"
+  small_alias | "relay"
+  placeholder | `{path}`
+}
+
+type Pieces = List<Piece> where it.size <= 3
+
+fn spelled(pieces: [Piece]) -> Text { pieces.map(piece => piece.text).join("") }
+
+// What a radio would take for hops, among the runs of letters, digits and dashes.
+fn hops_in(line: Str) -> List<Text> {
+  spaced = line.upper_ascii().bytes
+    .map(byte => if byte is 'A'..='Z' | '0'..='9' | '-' { byte } else { u8(' ') })
+  spaced.utf8_lossy()
+    .words()
+    .list()
+    .filter(item => item.contains("W2XYZ") or item.split('-').any(word => word is "AREA" | "RELAY"))
+    .map(item => copy item)
+}
+
+test "whatever the format, a printed line reads back as the path" (
+  before: Pieces,
+  after: Pieces,
+  between: Pieces,
+) with scenarios {
+  format = spelled(before + [:placeholder] + after)
+  separator = if between.is_empty() { "," } else { spelled(between) }
+  with_tool(() => {
+    outcome =
+      run_command("net '--format={format}' '--separator={separator}'", input: "area-3 w2xyz relay")
+    if outcome.exit_code == 0 {
+      expect hops_in(outcome.stdout) == ["AREA-3", "W2XYZ", "RELAY"]
+    } else {
+      expect outcome.exit_code == 2 and outcome.stdout == ""
+    }
+  })
+}
+
 // Standard output is a pipe, as it is in `path=$(relay-path net)`.
 fn start_at_terminal(arguments: Str = "net") -> HostProcess {
   app = start_command(arguments, has_piped_output: true, has_terminal: true)
