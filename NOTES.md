@@ -10,12 +10,6 @@
 - **May a path go on with aliases after a spent one?** The spec refuses only named stations there,
   so `AREA-0,WIDE-2` is accepted, with a warning, and counts as 2 hops. So is `AREA-0` alone, which
   counts as 0. No repeater relays either, so both could be refused instead.
-- **Should hops in the transmit format count?** Here, the format is only text. So with
-  `--format '{path},AREA-7'`, or with `{path}` twice, the printed line can take more hops than the
-  ceiling, and `--format 'AREA-0,{path}'` strands every station without a warning. A separator such
-  as `0` turns `AREA-3` into `AREA-30`. Rules 3 and 4 cover the path that's built at the prompt.
-  Refusing a format that names an alias would catch most of this, but also a message that has the
-  word RELAY in it.
 - **May a path name a station that hasn't been heard?** Here, yes, if it looks like a callsign. So
   a slip such as `WID2E-2` or `K1ABCAREA-3` is accepted as one hop and listed under Reaches. Only the
   Not heard row warns of it. Taking only the stations in the network file would stop that.
@@ -34,6 +28,8 @@
 6. At a terminal, nothing goes into my history until I've confirmed it. Saving a path never loses an
    earlier one.
 7. Empty lines in piped input, wherever they are, never change the path or the exit code.
+8. In the printed line, each of my hops stands once, whole and in order, and the format and separator
+   add no alias to them.
 
 ## Other rules
 - A name has letters and digits, and may end in a dash and a number with no leading zero. On a

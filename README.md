@@ -41,7 +41,18 @@ The network file has one `ceiling NUMBER` line, and any number of `alias NAME` a
 | `/quit`, Ctrl-C, Ctrl-D | Leaves without a path |
 
 `--format` is the line to print, with `{path}` where the hops go, and `--separator` goes between
-them. Paths are saved in `--history FILE`, or else in relay-path/history under `$XDG_STATE_HOME` or
+them. So that they can't change the path, they're refused before any entry is read if:
+- The format has `{path}` more than once.
+- An ASCII letter, a digit or a dash would touch a hop, by being next to `{path}` or at either end of
+  the separator.
+- A word of the separator, or of the format outside `{path}`, is one of the network's aliases, in any
+  case. A word is a whole run of ASCII letters and digits, so `AREA-7` is refused and `AREAS` isn't.
+
+Callsigns are allowed there, since your own and the addressee's belong in the format, but **they
+aren't counted or checked**. A station that you write in the format or separator isn't in the hop
+total, isn't held to the ceiling, and is never flagged unreachable. Enter relays at the prompt.
+
+Paths are saved in `--history FILE`, or else in relay-path/history under `$XDG_STATE_HOME` or
 ~/.local/state.
 
 Only the finished path goes to standard output, and the reviews and messages go to standard error.
@@ -88,8 +99,12 @@ replacing a file, and they don't say that the program never panics.
   unreachable station.
 - At a terminal, the question names that path, and it's used only if the question returns yes.
 - That path is then written to standard output, once, with all its hops in order in your format. No
-  other path is. The proof counts only the hops that go in `{path}`, and not any that you write in
-  `--format` or `--separator`.
+  other path is.
+- Read back as runs of letters, digits and dashes, that line has each hop once and in order, with
+  nothing joined to it. The rest is just the format's and separator's own words, and none of those is
+  an alias in the network file. They may be callsigns, which the proofs don't count.
+- The check of the format and separator refuses them in just the three cases above, and the dialog
+  starts only once they've passed it.
 
 **What's saved**
 - Only that path is saved, and only after it's printed. Nothing else changes the disk.

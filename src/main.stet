@@ -103,10 +103,10 @@ fn load_history(file: Path, network_file: cli.File) -> List<Text> {
   history.load(file)
 }
 
-fn print_path(path: Accepted, options: Options) {
+fn print_path(path: Accepted, format: transmit.Format) {
   claim io.write_stdout called
 
-  line = transmit.Format { template: options.format, separator: options.separator }.write(path)
+  line = format.write(path)
   io.write_stdout("{line}\n") catch e { fail Failure.write_failed("the path wasn't printed: {e}") }
 }
 
@@ -124,6 +124,11 @@ fn run(options: Options) -> Bool {
       and history.load returned start.earlier
   }
 
+  // A format that could change the path is refused before any entry is read.
+  claim before dialog.build_path(start, _) {
+    transmit.is_safe(options.format, options.separator, start.net.aliases)
+  }
+
   // The path is saved in the history that it could have been recalled from.
   claim before history.save(place, _) { history.load(place.file) returned _ }
 
@@ -137,6 +142,8 @@ fn run(options: Options) -> Bool {
   claim if succeeds and result { io.write_stdout returned _ and history.save returned _ }
 
   net = load_network(options.network)
+  format = transmit.Format { template: options.format, separator: options.separator }
+  format.check(net.aliases) catch invalid { fail Failure.read_failed(invalid.message) }
   place = history_place(options) catch e { fail Failure.read_failed("{e}") }
   earlier = load_history(place.file, options.network) catch io.Error(e) {
     fail Failure.read_failed(e.unquoted())
@@ -148,7 +155,10 @@ fn run(options: Options) -> Bool {
   }
 
   path = finished else return false
-  print_path(path, options)
+  proof transmit.safe_format_keeps_path(
+    path.hops, options.format, options.separator, draft.net.aliases,
+  )
+  print_path(path, format)
   history.save(place, path) catch e {
     fail Failure.write_failed("the path wasn't saved: {e.unquoted()}")
   }

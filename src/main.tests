@@ -213,7 +213,7 @@ test "a format that would run into a hop is refused" with scenarios {
 test "a separator that would run into a hop is refused" with scenarios {
   edge = each("0", "x", "Z", "-")
   expect_refusal(
-    each("--separator '{edge},'", "--separator ',{edge}'", "--separator '{edge}'"),
+    each("--separator={edge},", "--separator=,{edge}", "--separator={edge}"),
     "--separator: can't begin or end with a letter, a digit or a dash",
   )
 }
@@ -281,7 +281,8 @@ test "whatever the format, a printed line reads back as the path" (
   with_tool(() => {
     outcome =
       run_command("net '--format={format}' '--separator={separator}'", input: "area-3 w2xyz relay")
-    if outcome.exit_code == 0 {
+    if model.allows_format(format, separator) {
+      expect outcome.exit_code == 0
       expect hops_in(outcome.stdout) == ["AREA-3", "W2XYZ", "RELAY"]
     } else {
       expect outcome.exit_code == 2 and outcome.stdout == ""

@@ -145,3 +145,20 @@ fn review(whole: Trip, ceiling: Int) -> Text {
 fn listed(words: [Word]) -> Text {
   if words.is_empty() { "none" } else { joined(words, " ") }
 }
+
+// Whether the options are taken on a network whose aliases are AREA and RELAY.
+pub fn allows_format(format: Str, separator: Str) -> Bool {
+  if format.count(`{path}`) != 1 { return false }
+
+  // A star stands for each hop.
+  line = format.replace(`{path}`, "*{separator}*").upper_ascii()
+  var words = ""
+  for at, byte in line.bytes {
+    is_in_word = byte is 'A'..='Z' | '0'..='9'
+    is_by_hop = line.get(at - 1) == '*' or line.get(at + 1) == '*'
+    if is_by_hop and (is_in_word or byte == '-') { return false }
+    words.push_char(if is_in_word { Char(byte) } else { ' ' })
+  }
+
+  not words.words().any(word => word is "AREA" | "RELAY")
+}

@@ -9,6 +9,9 @@ pub type Separator = Text where not it.is_empty(), "can't be empty"
 
 pub data Format { template: Template, separator: Separator }
 
+// Why a format or a separator can't be used.
+pub data Invalid { message: Text }
+
 // The template, with all the hops in order wherever it says {path}.
 pub spec fn line_for(hops: [Hop], template: [u8], separator: [u8]) -> [u8] {
   template.replace("\{path}", hops.map(each_hop => hop.spelling(each_hop)).join(separator))
@@ -50,6 +53,60 @@ pub spec fn reads_as(
     and not names_an_alias(after, aliases)
 }
 
+spec fn opens_item(text: [u8]) -> Bool { text.size > 0 and is_in_item(text[0]) }
+spec fn closes_item(text: [u8]) -> Bool { text.size > 0 and is_in_item(text[text.size - 1]) }
+
+// There's one {path}, no letter, digit or dash would touch a hop, and no word is an alias.
+pub spec fn is_safe(template: [u8], separator: [u8], aliases: [Text]) -> Bool {
+  (before, some(after)) = template.cut_bytes("\{path}") else return false
+  not after.contains("\{path}")
+    and not (closes_item(before) or opens_item(after))
+    and not (opens_item(separator) or closes_item(separator))
+    and not names_an_alias(before, aliases)
+    and not names_an_alias(separator, aliases)
+    and not names_an_alias(after, aliases)
+}
+
+// Refuses a format that could change the path, whatever its hops turn out to be.
+pub fn Format.check(self, aliases: [Text]) {
+  claim succeeds == is_safe(@template, @separator, aliases)
+
+  (before, some(after)) =
+    @template.bytes.cut_bytes(placeholder) else panic("a Template has a \{path}")
+  if after.contains(placeholder) {
+    fail Invalid { message: "--format: can't have \{path} more than once" }
+  }
+
+  // An alias is reported even if it also touches a hop, since moving it away wouldn't help.
+  refuse_aliases("--format", before, aliases)
+  refuse_aliases("--format", after, aliases)
+  refuse_aliases("--separator", @separator, aliases)
+  if would_join_hop(before.last()) or would_join_hop(after.first()) {
+    fail Invalid { message: "--format: can't have a letter, a digit or a dash next to \{path}" }
+  }
+
+  if would_join_hop(@separator.bytes.first()) or would_join_hop(@separator.bytes.last()) {
+    fail Invalid { message: "--separator: can't begin or end with a letter, a digit or a dash" }
+  }
+}
+
+fn refuse_aliases(option: Str, text: [u8], aliases: [Text]) {
+  claim fails == names_an_alias(text, aliases)
+
+  capitals = text.upper_ascii()
+  prove capitals == hop.capitals(text)
+  words = capitals.split_where(byte => not (byte.is_letter() or byte.is_digit()))
+  for alias in aliases {
+    if words.has(alias.bytes) {
+      fail Invalid { message: "{option}: can't name the alias {alias}" }
+    }
+  }
+}
+
+fn would_join_hop(neighbor: u8?) -> Bool {
+  neighbor is some(byte) and (byte.is_letter() or byte.is_digit() or byte == '-')
+}
+
 pub fn Format.write(self, path: Accepted) -> Text {
   claim result == line_for(path.hops, @template, @separator)
 
@@ -57,4 +114,71 @@ pub fn Format.write(self, path: Accepted) -> Text {
   claim result.contains(path.hops.map(each_hop => hop.spelling(each_hop)).join(@separator))
 
   @template.replace(placeholder, path.hops.map(each_hop => each_hop.text()).join(@separator))
+}
+
+// What `check` asks of a format is enough for any path.
+pub proof fn safe_format_keeps_path(hops: [Hop], template: [u8], separator: [u8], aliases: [Text]) {
+  require separator.size > 0, is_safe(template, separator, aliases)
+  claim reads_as(line_for(hops, template, separator), hops, template, separator, aliases)
+
+  (before, some(after)) = template.cut_bytes("\{path}") else return
+  path = hops.map(each_hop => hop.spelling(each_hop)).join(separator)
+  prove after.replace("\{path}", path) == after
+  prove line_for(hops, template, separator) == before + path + after
+  hops_stay_apart(hops, separator)
+  items_stay_apart(before, path)
+  items_stay_apart(before + path, after)
+}
+
+proof fn hops_stay_apart(hops: [Hop], separator: [u8]) {
+  require separator.size > 0, not opens_item(separator), not closes_item(separator)
+  claim items(hops.map(each_hop => hop.spelling(each_hop)).join(separator))
+    == path_items(hops, separator)
+
+  if hops.size > 1 {
+    earlier = hops[..hops.size - 1]
+    path = earlier.map(each_hop => hop.spelling(each_hop)).join(separator)
+    hops_stay_apart(earlier, separator)
+    prove hops.map(each_hop => hop.spelling(each_hop))[..hops.size - 1]
+      == earlier.map(each_hop => hop.spelling(each_hop))
+    items_stay_apart(path, separator)
+    items_stay_apart(path + separator, hop.spelling(hops[hops.size - 1]))
+  }
+}
+
+proof fn items_stay_apart(left: [u8], right: [u8]) {
+  require not (closes_item(left) and opens_item(right))
+  claim items(left + right) == items(left) + items(right)
+
+  if left.size == 0 or right.size == 0 { return }
+  if closes_item(left) {
+    prove left + right == left + [right[0]] + right[1..]
+    prove right == [] + [right[0]] + right[1..]
+    items_split_at(left, right[0], right[1..])
+    items_split_at([], right[0], right[1..])
+  } else {
+    last = left.size - 1
+    prove left + right == left[..last] + [left[last]] + right
+    prove left == left[..last] + [left[last]] + []
+    items_split_at(left[..last], left[last], right)
+    items_split_at(left[..last], left[last], [])
+  }
+}
+
+proof fn items_split_at(left: [u8], gap: u8, right: [u8]) {
+  require not is_in_item(gap)
+  claim items(left + [gap] + right) == items(left) + items(right)
+  decreases left.size
+
+  whole = left + [gap] + right
+  if left.find_where(byte => not is_in_item(byte)) is some(end) {
+    find_at(whole, byte => not is_in_item(byte), end)
+    prove whole[..end] == left[..end]
+    prove whole[end + 1..] == left[end + 1..] + [gap] + right
+    items_split_at(left[end + 1..], gap, right)
+  } else {
+    find_at(whole, byte => not is_in_item(byte), left.size)
+    prove whole[..left.size] == left
+    prove whole[left.size + 1..] == right
+  }
 }
