@@ -20,6 +20,14 @@ test "a typed count stays on an alias, and is never put on a station" {
   expect matches("w2-4", sample()).is_empty()
 }
 
+test "a count that would be refused brings up no alias" {
+  expect matches(each("ar-03", "ar-00", "ar-9223372036854775808", "ar-x"), sample()).is_empty()
+}
+
+test "a dash stays on an alias, ready for its count" {
+  expect matches("ar-", sample()) == ["AREA-"]
+}
+
 test "only the last word is completed" {
   expect at_cursor(each("RELAY xy", "RELAY,xy"), sample())
     == term_ui.Completions { start: 6, candidates: ["W2XYZ-3"] }

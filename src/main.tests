@@ -428,6 +428,17 @@ test "Tab completes a hop, or lists the choices" with scenarios {
   })
 }
 
+test "neither /find nor Tab offers an alias with a malformed count" with scenarios {
+  with_tool(() => {
+    outcome = run_command("net --history past", input: "/find ar-03\nrelay\n")
+    expect outcome.exit_code == 0 and outcome.stdout == "RELAY\n"
+    expect outcome.stderr.starts_with("Nothing matches.\n") and read_file("past") == "RELAY\n"
+
+    app = start_at_terminal()
+    press(app, "ar-03\t ar-\t", "hop> ar-03 AREA-")
+  })
+}
+
 test "each path is saved once, with the newest last" with scenarios {
   with_tool(() => {
     write_file("past", "AREA-1\nRELAY")
