@@ -28,6 +28,24 @@ test "a dash stays on an alias, ready for its count" {
   expect matches("ar-", sample()) == ["AREA-"]
 }
 
+const count_pieces: List<Text> = ["", "0", "3", "-", "+", "x", "9223372036854775807"]
+
+fn is_taken(text: Str, net: Network) -> Bool {
+  _ = net.parse_hop(text) catch _ { return false }
+  true
+}
+
+test "the prompt takes whatever is offered, and each count that it takes is offered" {
+  net = sample()
+  count = each(count_pieces) + each(count_pieces) + each(count_pieces)
+  offers = matches(each("", "a", "Re", "w2") + "-{count}", net)
+  for offer in offers {
+    expect is_taken(offer, net) or count == "" and is_taken("{offer}1", net)
+  }
+
+  if is_taken("AREA-{count}", net) { expect matches("ar-{count}", net) == ["AREA-{count}"] }
+}
+
 test "only the last word is completed" {
   expect at_cursor(each("RELAY xy", "RELAY,xy"), sample())
     == term_ui.Completions { start: 6, candidates: ["W2XYZ-3"] }
