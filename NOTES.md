@@ -43,6 +43,8 @@
 - An entry that takes the path over the ceiling, or strands a station, is added and flagged. The
   path is refused only when it's finished.
 - An entry with a malformed or unknown hop adds nothing, and comes back on the line for editing.
+- Completion brings up no alias for a count that the prompt would refuse, as in `ar-03`. `ar-` gives
+  `AREA-`, ready for its count. A count over the ceiling is offered, since such an entry is added.
 - A recalled path is checked against the network file as it is now.
 - A terminal that can't edit lines, as with TERM=dumb, has no Tab or Up, and doesn't bring a refused
   entry back. Ctrl-C there ends the program by its signal, and not with exit code 1.

@@ -7,19 +7,21 @@ import ./network { Network }
 // The known hops that have the typed characters in order, best first. A count that's been typed
 // stays on an alias, so ar-3 gives AREA-3.
 pub fn matches(typed: Str, net: Network) -> List<Text> {
-  suffix = count_suffix(typed)
-  names = net.aliases.map(name => name + suffix) + net.heard.keys()
+  names = with_typed_count(net.aliases, typed) + net.heard.keys()
 
   // A capital letter would make the search case-sensitive.
   fuzzy.query(typed.lower_ascii()).best_match_indexes(names, names.size).map(index => names[index])
 }
 
-fn count_suffix(typed: Str) -> Text {
-  if typed.cut('-').1 is some(digits) and digits.bytes.all(byte => byte.is_digit()) {
-    "-{digits}"
-  } else {
-    ""
+// A count that the prompt would refuse leaves no aliases. A dash alone is kept, ready for its
+// count.
+fn with_typed_count(aliases: [Text], typed: Str) -> List<Text> {
+  digits = typed.cut('-').1 else return aliases
+  if not digits.is_empty() {
+    _ = hop.parse_number(digits) catch _ { return [] }
   }
+
+  aliases.map(name => "{name}-{digits}")
 }
 
 // What Tab offers for the word before the cursor.

@@ -52,7 +52,7 @@ pub fn is_name(text: Str) -> Bool {
 }
 
 // Refuses a leading zero, which wouldn't be written back.
-fn parse_number(digits: Str) -> Count {
+pub fn parse_number(digits: Str) -> Count {
   claim if succeeds { "{result}" == digits }
 
   if digits.is_empty() or not digits.bytes.all(byte => byte.is_digit()) { fail Problem.bad_number }
