@@ -1,22 +1,7 @@
 # Notes
 
 ## Open questions about the spec
-- **When has an alias "run out"?** Here, when its count is 0, as in `AREA-0`. An alias with hops
-  left carries the message on, so `AREA-2,K1ABC` is accepted. The spec could also mean that no
-  station may follow any alias, since each is used up by the time the message is past it. That
-  reading would change `Hop.is_spent`, and the claims about it.
-- **What does an alias without a count cost?** Here, one hop, as `RELAY` does on packet networks.
-  Some networks read a bare `AREA` as `AREA-0` instead.
-- **May a path go on with aliases after a spent one?** The spec refuses only named stations there,
-  so `AREA-0,WIDE-2` is accepted, with a warning, and counts as 2 hops. So is `AREA-0` alone, which
-  counts as 0. No repeater relays either, so both could be refused instead.
-- **May a path name a station that hasn't been heard?** Here, yes, if it looks like a callsign. So
-  a slip such as `WID2E-2` or `K1ABCAREA-3` is accepted as one hop and listed under Reaches. Only the
-  Not heard row warns of it. Taking only the stations in the network file would stop that.
-- **Should a history that can't be read stop the run?** Here it does, with exit code 2 and no path,
-  until it's mended or `--history` names another. That includes one that isn't UTF-8, a default one
-  that's a link out of its folder, and a HOME that's unset or isn't a folder. The run could warn
-  and go on without a history instead.
+None.
 
 ## Rules that must always hold
 1. A hop that's parsed is written back as the same text.
@@ -32,11 +17,15 @@
    add no alias to them.
 
 ## Other rules
+- An alias has run out when its count is 0, so a station may follow `AREA-2` but not `AREA-0`. An
+  alias without a count costs one hop.
+- Aliases may follow a spent one, and a spent one may stand alone. The review warns that the message
+  stops there, and the path is accepted.
 - A name has letters and digits, and may end in a dash and a number with no leading zero. On a
   station that number is part of the callsign, so `K1ABC-7` costs one hop.
 - A name that the network file doesn't list has to look like a callsign, with a digit in it and a
-  letter at its end. It's then taken as a station, and shown as not heard. Anything else is refused,
-  so that a misspelled `ARAE-3` can't count as one hop.
+  letter at its end. It's then taken as a station, and shown as not heard, even if it's a slip such
+  as `WID2E-2`. Anything else is refused, so that a misspelled `ARAE-3` can't count as one hop.
 - "Reaches" lists only the stations named in the path, since any repeater may answer to an alias.
 - A name can't be listed as both a station and an alias. Repeated lines and case don't matter.
 - A path with no hops is refused. A path may name the same station twice.
@@ -51,4 +40,7 @@
 - A piped line is skipped if it has only white space of any kind, even no-break or zero-width spaces.
 - Piped paths are saved too. A path that's used again moves to the newest place in the history,
   which is never trimmed.
+- A history that can't be read stops the run, with exit code 2 and no path. That includes one that
+  isn't UTF-8, a default one that's a link out of its folder, and a HOME that's unset or isn't a
+  folder.
 - If the history can't be saved, or its folder can't be made, the path is still printed.
