@@ -136,11 +136,7 @@ proof fn has_a_word(line: Str) {
   require not line.is_blank()
   claim hop.capitals(line).word_list().size > 0
 
-  if hop.capitals(line).word_list().size == 0 {
-    prove every at in 0..line.size { hop.capitals(line)[at].is_space() }
-    prove every at in 0..line.size { line[at].is_space() }
-    spaces_are_blank(line)
-  }
+  if hop.capitals(line).word_list().size == 0 { spaces_are_blank(line) }
 }
 
 proof fn spaces_are_blank(bytes: [u8]) {

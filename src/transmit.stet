@@ -93,9 +93,7 @@ pub fn Format.check(self, aliases: [Text]) {
 fn refuse_aliases(option: Str, text: [u8], aliases: [Text]) {
   claim fails == names_an_alias(text, aliases)
 
-  capitals = text.upper_ascii()
-  prove capitals == hop.capitals(text)
-  words = capitals.split_where(byte => not (byte.is_letter() or byte.is_digit()))
+  words = text.upper_ascii().split_where(byte => not (byte.is_letter() or byte.is_digit()))
   for alias in aliases {
     if words.has(alias.bytes) {
       fail Invalid { message: "{option}: can't name the alias {alias}" }
@@ -126,6 +124,8 @@ pub proof fn safe_format_keeps_path(hops: [Hop], template: [u8], separator: [u8]
   prove after.replace("\{path}", path) == after
   prove line_for(hops, template, separator) == before + path + after
   hops_stay_apart(hops, separator)
+
+  // Neither side of the template runs into the path.
   items_stay_apart(before, path)
   items_stay_apart(before + path, after)
 }
@@ -139,8 +139,6 @@ proof fn hops_stay_apart(hops: [Hop], separator: [u8]) {
     earlier = hops[..hops.size - 1]
     path = earlier.map(each_hop => hop.spelling(each_hop)).join(separator)
     hops_stay_apart(earlier, separator)
-    prove hops.map(each_hop => hop.spelling(each_hop))[..hops.size - 1]
-      == earlier.map(each_hop => hop.spelling(each_hop))
     items_stay_apart(path, separator)
     items_stay_apart(path + separator, hop.spelling(hops[hops.size - 1]))
   }
