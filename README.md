@@ -117,7 +117,8 @@ Whole runs are compared with a plain model of the spec (src/model.tests), throug
 terminal. That and the other tests cover:
 - That a good network file is accepted, and a bad one is refused.
 - Reading keys and lines, which answers mean yes, completion, Up, `/find` and `/history`.
-- The Not heard and Stops at rows, the messages for mistakes, and the exit codes.
+- The Not heard and Stops at rows, the messages for mistakes and refused formats, and the exit codes.
+- That completion offers an alias only with a count that the prompt takes.
 - That a message on an accepted path, relayed one hop at a time, meets every named station.
 - Which file is the history, and that a saved path is recalled as the same hops.
 - That the history file survives a crash, a power cut, and several runs saving at once.

@@ -14,3 +14,9 @@ grep -q '100000 of 100000' err
 printf '/find k499999a\n/recall 200001\n' | "$PROGRAM" net --history history > out 2> err
 grep -qx '  K499999AB' err
 [ "$(cat out)" = 'K1AB,AREA-2' ]
+
+# A million blank lines, and a format that's nearly as long as one argument can be.
+words=$(seq -s ' ' -f 'N%.0fA' 15000)
+{ echo K1AB; yes '' | head -n 1000000; echo AREA-2; } > path
+"$PROGRAM" net --history history --format "$words {path}" < path > out 2> err
+[ "$(cat out)" = "$words K1AB,AREA-2" ]

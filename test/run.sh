@@ -26,6 +26,11 @@ grep -q 'it takes 8 hops, and the ceiling is 7' err
 check 'AREA-0 K1ABC-7\n' 1 ''
 grep -q 'UNREACHABLE: K1ABC-7' err
 
+check 'K1ABC-7\n' 2 '' --format 'area-0,{path}'
+grep -q -- '--format: .* AREA$' err
+
+check '\nK1ABC-7\n \t\r\nAREA-3\n\n/done\nAREA-1\n' 0 'K1ABC-7,AREA-3'
+
 check 'AREA-1\n' 0 'VIA AREA-1' --format 'VIA {path}'
 check '/recall 2\n' 0 'K1ABC-7 AREA-3' --separator ' '
 printf 'AREA-1\nK1ABC-7 AREA-3\n' | diff - state/relay-path/history
