@@ -93,7 +93,7 @@ pub fn Format.check(self, aliases: [Text]) {
 fn refuse_aliases(option: Str, text: [u8], aliases: [Text]) {
   claim fails == names_an_alias(text, aliases)
 
-  words = text.upper_ascii().split_where(byte => not (byte.is_letter() or byte.is_digit()))
+  words = Set.of(text.upper_ascii().split_where(byte => not (byte.is_letter() or byte.is_digit())))
   for alias in aliases {
     if words.has(alias.bytes) {
       fail Invalid { message: "{option}: can't name the alias {alias}" }
