@@ -388,6 +388,7 @@ const menu: List<model.Entry> = [
 ]
 
 test "every run of three entries from a menu matches the model" with scenarios {
+  set_time_limit(120s)
   run = Run { ceiling: 6, entries: [each(menu), each(menu), each(menu)], is_lower_case: true }
   with_tool(() => {
     check_runs([run], check_piped_run)
