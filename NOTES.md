@@ -15,6 +15,12 @@ None.
 7. Empty lines in piped input, wherever they are, never change the path or the exit code.
 8. In the printed line, each of my hops stands once, whole and in order, and the format and separator
    add no alias to them.
+9. A path from `/route` is always accepted and reaches that station, and no path with fewer hops
+   reaches it.
+10. Given a home, "Reaches" lists just the stations that the message gets to by my file, but for home
+    and any that's flagged unreachable.
+11. The `home`, `hears` and `repeater` lines never change a path's hop total, its UNREACHABLE row, or
+    whether it's accepted.
 
 ## Other rules
 - An alias has run out when its count is 0, so a station may follow `AREA-2` but not `AREA-0`. An
@@ -26,8 +32,18 @@ None.
 - A name that the network file doesn't list has to look like a callsign, with a digit in it and a
   letter at its end. It's then taken as a station, and shown as not heard, even if it's a slip such
   as `WID2E-2`. Anything else is refused, so that a misspelled `ARAE-3` can't count as one hop.
-- "Reaches" lists only the stations named in the path, since any repeater may answer to an alias.
-- A name can't be listed as both a station and an alias. Repeated lines and case don't matter.
+- Without a home, "Reaches" lists only the stations named in the path, since any repeater may answer
+  to an alias.
+- A name can't be both an alias and a station or home. Case doesn't matter, and nor do repeated
+  lines, except that a second `ceiling` or `home` is refused even if it's the same.
+- A `home` line doesn't list home as heard. Without a `station` line it isn't completed, and in a
+  path it's treated like any other name that isn't listed.
+- A `repeater` line may name home, which still never relays. A station may be said to hear itself.
+- If `hears` or `repeater` lines have no `home`, the first of them is the line that's reported.
+- A message is followed past the ceiling, so a path that's over it still shows where it would go.
+- A station that relays and is named again after a spent alias is under "Relayed by" and UNREACHABLE,
+  and so isn't under "Reaches".
+- `/route` takes one callsign, in any case. With none or several, it's an unknown command.
 - A path with no hops is refused. A path may name the same station twice.
 - An entry that takes the path over the ceiling, or strands a station, is added and flagged. The
   path is refused only when it's finished.
