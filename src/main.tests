@@ -155,7 +155,22 @@ test "a network file that can't be used is reported" with scenarios {
       == CommandResult { exit_code: 2, stderr: "relay-path: gone: no such file or folder\n" }
     expect run_command("bad") == CommandResult {
       exit_code: 2,
-      stderr: "relay-path: bad: line 1: expected ceiling NUMBER, alias NAME or station CALLSIGN\n",
+      stderr: "relay-path: bad: line 1: expected ceiling NUMBER, alias NAME or station CALLSIGN, "
+        + "or a home, hears or repeater line\n",
+    }
+  })
+}
+
+test "a repeater for an alias that isn't listed refuses the file" with scenarios {
+  with_tool(() => {
+    write_file(
+      "net",
+      "ceiling 7\nhears HILLTOP N0CALL\nrepeater HILLTOP WIDE1\nalias WIDE2\nstation HILLTOP\n"
+        + "home N0CALL\n",
+    )
+    expect run_command("net --history past", input: "hilltop\n") == CommandResult {
+      exit_code: 2,
+      stderr: "relay-path: net: line 3: WIDE1 isn't a listed alias\n",
     }
   })
 }

@@ -1,8 +1,15 @@
-// The network file: the hop ceiling, the aliases that are honored, and the stations heard lately.
+// The network file: the hop ceiling, the aliases that are honored, the stations heard lately, and
+// perhaps who hears whom.
+import ./coverage { Coverage }
 import ./hop { Hop }
 import ./route { Ceiling }
 
-pub data Network { ceiling: Ceiling, aliases: List<Text>, heard: Set<Text> }
+pub data Network {
+  ceiling: Ceiling,
+  aliases: List<Text>,
+  heard: Set<Text>,
+  coverage: Coverage?,  // none if the file has no home
+}
 
 // What's wrong with a network file.
 pub data Invalid { message: Text }
@@ -11,7 +18,13 @@ pub data Invalid { message: Text }
 pub data UnknownName {}
 
 // What the lines so far have said. Each station has the number of the first line that named it.
-type Listing { ceiling: Ceiling? = none, aliases: List<Text> = [], heard: Map<Text, Int> = Map() }
+type Listing {
+  ceiling: Ceiling? = none,
+  aliases: List<Text> = [],
+  heard: Map<Text, Int> = Map(),
+  home: (Text, Int)? = none,
+  first_coverage_line: Int? = none,  // the number of the first `hears` or `repeater` line
+}
 
 // A line's words, in capitals and without its comment.
 spec fn fields(line: [u8]) -> [[u8]] { hop.capitals(line.cut('#').0).word_list() }
@@ -79,7 +92,69 @@ fn Listing.add_line(edit self, number: Int, line: Str) {
       _ = @aliases.push_unique(name)
     }
     ["STATION", callsign] => _ = @heard.get_or_insert(callsign, number)
-    else => fail invalid_line(number, "expected ceiling NUMBER, alias NAME or station CALLSIGN")
+    ["HOME", callsign] => {
+      if @home is not none { fail invalid_line(number, "home is given twice") }
+      @home = (callsign, number)
+    }
+
+    // These are read later, since they may name what's listed below them.
+    ["HEARS", _, _, ..] | ["REPEATER", _, ..] =>
+      @first_coverage_line = @first_coverage_line else number
+    ["HOME", ..] => fail invalid_line(number, "expected home CALLSIGN")
+    ["HEARS", ..] => fail invalid_line(number, "expected hears CALLSIGN, and the stations it hears")
+    ["REPEATER"] => fail invalid_line(number, "expected repeater CALLSIGN, and any aliases")
+    else => fail invalid_line(
+      number,
+      "expected ceiling NUMBER, alias NAME or station CALLSIGN, or a home, hears or repeater line",
+    )
+  }
+}
+
+fn Listing.check_callsign(self, number: Int, callsign: Str) {
+  parsed = hop.parse(callsign, @aliases) catch problem {
+    fail invalid_line(number, problem.message)
+  }
+
+  if parsed is :alias(name, _) {
+    fail invalid_line(number, "{name} is listed as both a station and an alias")
+  }
+}
+
+fn Listing.read_coverage(self, lines: [Str]) -> Coverage? {
+  (home, home_line) = @home else {
+    number = try @first_coverage_line
+    fail invalid_line(number, "hears and repeater need a line such as home N0CALL")
+  }
+
+  @check_callsign(home_line, home)
+  var area = Coverage { home }
+  for index, line in lines { @add_coverage_line(edit area, index + 1, line) }
+  area
+}
+
+fn Listing.add_coverage_line(self, edit area: Coverage, number: Int, line: Str) {
+  content = line.cut('#').0.upper_ascii()
+  words = content.words().list()
+  match words {
+    ["HEARS", listener, ..] => {
+      for callsign in words[1..] { @check_known(number, callsign, area.home) }
+      area.add_listener(listener, words[2..])
+    }
+    ["REPEATER", callsign, ..] => {
+      @check_known(number, callsign, area.home)
+      for name in words[2..] {
+        if not @aliases.has(name) { fail invalid_line(number, "{name} isn't a listed alias") }
+      }
+
+      area.add_repeater(callsign, words[2..])
+    }
+    else => {}
+  }
+}
+
+fn Listing.check_known(self, number: Int, callsign: Str, home: Str) {
+  if callsign != home and not @heard.has(callsign) {
+    fail invalid_line(number, "{callsign} isn't home or a listed station")
   }
 }
 
@@ -109,18 +184,11 @@ pub fn parse(text: Str) -> Network {
   }
 
   // Stations are checked last, since one may clash with an alias that's listed below it.
-  for callsign, number in listing.heard {
-    parsed = hop.parse(callsign, listing.aliases) catch problem {
-      fail invalid_line(number, problem.message)
-    }
+  for callsign, number in listing.heard { listing.check_callsign(number, callsign) }
 
-    if parsed is :alias(name, _) {
-      fail invalid_line(number, "{name} is listed as both a station and an alias")
-    }
-  }
-
+  area = listing.read_coverage(lines)
   ceiling = listing.ceiling else fail Invalid { message: "there's no line such as ceiling 7" }
-  Network { ceiling, aliases: listing.aliases, heard: Set.of(listing.heard.keys()) }
+  Network { ceiling, aliases: listing.aliases, heard: Set.of(listing.heard.keys()), coverage: area }
 }
 
 // A callsign has a digit and ends in a letter, which aliases such as AREA and WIDE2 don't.

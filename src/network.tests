@@ -22,7 +22,8 @@ test "a file has exactly one ceiling" {
 
 test "a bad line is reported by its number" {
   expect problem("ceiling 7\n" + each("K1ABC", "station", "station K1ABC W2XYZ"))
-    == "line 2: expected ceiling NUMBER, alias NAME or station CALLSIGN"
+    == "line 2: expected ceiling NUMBER, alias NAME or station CALLSIGN, "
+      + "or a home, hears or repeater line"
   expect problem("ceiling 7\nalias AREA-3")
     == "line 2: an alias is listed as letters and digits, without a count"
   expect problem("ceiling 7\nstation K1/ABC")
@@ -44,4 +45,62 @@ test "a damaged file never gives a station that can't be typed" (position: u8, b
   bytes[Int(position) % bytes.size] = byte
   network = parse(bytes.utf8_lossy()) catch _ { return }
   for callsign in network.heard { expect network.parse_hop(callsign) == :station(callsign) }
+}
+
+test "lines about one station add up, in any order and case" {
+  network = parse(
+    "hears hilltop base  # on a good day\nRepeater HILLTOP area\nHEARS HILLTOP W2XYZ BASE\n"
+      + "repeater hilltop WIDE2\nrepeater hilltop\nrepeater w2xyz\nhears base w2xyz\n"
+      + "ceiling 7\nalias AREA\nalias WIDE2\nstation HILLTOP\nstation W2XYZ\nHome base"
+  )
+  expect network.coverage == Coverage {
+    home: "BASE",
+    listeners: Map.of_pairs([
+      ("BASE", Set.of(["HILLTOP"])),
+      ("W2XYZ", Set.of(["HILLTOP", "BASE"])),
+    ]),
+    repeaters: Map.of_pairs([("HILLTOP", Set.of(["AREA", "WIDE2"])), ("W2XYZ", Set())]),
+  }
+}
+
+test "a home line doesn't make home a heard station" {
+  network = parse("ceiling 7\nhome BASE")
+  expect network.heard.is_empty()
+  expect network.parse_hop("BASE") fails UnknownName {}
+  expect parse("ceiling 7\nhome BASE\nstation BASE").parse_hop("BASE") == :station("BASE")
+}
+
+test "home is given once, and written like any station" {
+  expect problem("ceiling 7\nhome N0CALL\nhome " + each("N0CALL", "W2XYZ"))
+    == "line 3: home is given twice"
+  expect problem("ceiling 7\nhome N0/CALL")
+    == "line 2: a name has only the letters A to Z and digits"
+  expect problem("ceiling 7\nhome N0CALL-07")
+    == "line 2: a dash must be followed by a number, with no leading zero"
+  expect problem("ceiling 7\nhome AREA-1\nalias AREA")
+    == "line 2: AREA is listed as both a station and an alias"
+}
+
+test "hears and repeater need a home" {
+  line = each("hears W2XYZ W2XYZ", "repeater W2XYZ")
+  expect problem("ceiling 7\n{line}\nstation W2XYZ\nrepeater W2XYZ")
+    == "line 2: hears and repeater need a line such as home N0CALL"
+}
+
+test "a home, hears or repeater line has each name in its proper place" {
+  (line, message) = each(
+    ("home", "expected home CALLSIGN"),
+    ("home N0CALL W2XYZ", "expected home CALLSIGN"),
+    ("hears", "expected hears CALLSIGN, and the stations it hears"),
+    ("hears W2XYZ # N0CALL", "expected hears CALLSIGN, and the stations it hears"),
+    ("repeater", "expected repeater CALLSIGN, and any aliases"),
+    ("hears K9NEW W2XYZ", "K9NEW isn't home or a listed station"),
+    ("hears W2XYZ N0CALL N0CALL-1", "N0CALL-1 isn't home or a listed station"),
+    ("hears W2XYZ AREA", "AREA isn't home or a listed station"),
+    ("repeater AREA", "AREA isn't home or a listed station"),
+    ("repeater W2XYZ N0CALL", "N0CALL isn't a listed alias"),
+    ("repeater W2XYZ AREA AREA-2", "AREA-2 isn't a listed alias"),
+  )
+  expect problem("ceiling 7\n{line}\nhome N0CALL\nalias AREA\nstation W2XYZ\nhears LATER W2XYZ")
+    == "line 2: {message}"
 }
