@@ -1,4 +1,5 @@
 // Who hears whom around the operator's own station, and who relays.
+import ./hop { Hop }
 
 pub data Coverage {
   home: Text,
@@ -13,4 +14,23 @@ pub fn Coverage.add_listener(edit self, listener: Str, senders: [Str]) {
 pub fn Coverage.add_repeater(edit self, callsign: Str, aliases: [Str]) {
   edit known = @repeaters.get_or_insert(callsign, Set())
   for alias in aliases { known.add(alias) }
+}
+
+// The stations that hear any of the senders, once each and in ASCII order.
+pub fn Coverage.audience(self, senders: [Text]) -> List<Text> {
+  var found = Set<Text>()
+  for sender in senders {
+    if @listeners.get(sender) is some(listeners) { found.add_all(listeners) }
+  }
+
+  found.keys().sorted()
+}
+
+// Whether the station is a repeater that relays for this hop.
+pub fn Coverage.fits(self, station: Str, wanted: Hop) -> Bool {
+  aliases = @repeaters.get(station) else return false
+  match wanted {
+    :station(callsign) => callsign == station
+    :alias(name, _) => aliases.has(name)
+  }
 }

@@ -48,6 +48,46 @@ test "the README's piped example works on the example network" with scenarios {
   })
 }
 
+const coverage_network: [u8] = embed "../coverage.example"
+
+// Pipes the entries in on the second example network, and looks at how the messages end.
+fn expect_with_home(input: Str, exit_code: Int, output: Str, ending: [Str]) {
+  with_tool(() => {
+    write_file("net", coverage_network)
+    outcome = run_command("net --history past", input: input)
+    expect outcome.exit_code == exit_code and outcome.stdout == output
+    expect outcome.stderr.lines().last_items(ending.size) == ending
+  })
+}
+
+test "with a home, the review shows where an alias really goes" with scenarios {
+  expect_with_home("wide2-3\n", 0, "WIDE2-3\n", [
+    "  Path:        WIDE2-3",
+    "  Hops:        3 of 3",
+    "  Reaches:     HILLTOP K1ABC-7 K9CAR N3QRP-1 VE3AA W2XYZ",
+    "  Relayed by:  HILLTOP K1ABC-7 N3QRP-1",
+    "  Dies at:     WIDE2-3, as nobody relays hop 3",
+  ])
+}
+
+test "a path that dies is still accepted" with scenarios {
+  expect_with_home("k9car ve3aa\n", 0, "K9CAR,VE3AA\n", [
+    "  Reaches:     HILLTOP K1ABC-7 K9CAR",
+    "  Relayed by:  none",
+    "  Dies at:     K9CAR, as nobody relays hop 1",
+  ])
+}
+
+test "a station that's flagged isn't listed as reached, though it hears a relay" with scenarios {
+  expect_with_home("area area-0 w2xyz\n", 1, "", [
+    "  Reaches:     HILLTOP K1ABC-7 K9CAR",
+    "  Relayed by:  HILLTOP",
+    "  Stops at:    AREA-0, which has run out",
+    "  UNREACHABLE: W2XYZ",
+    "The path is refused: it has a station after an alias that has run out.",
+  ])
+}
+
 test "a script with a mistake in it gets no path" with scenarios {
   input = each("", "W2XYZ\nARAE-2\nRELAY\n", "AREA-6\n", "AREA-0\nW2XYZ\n", "W2XYZ\n/quit\n")
   with_tool(() => {

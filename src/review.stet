@@ -1,7 +1,9 @@
 // What the operator is shown after each entry.
+import ./coverage { Coverage }
 import ./hop { Hop }
 import ./network { Network }
 import ./route
+import ./trip
 
 pub spec fn listing(hops: [Hop]) -> [u8] {
   if hops.size == 0 { "none" } else { hops.map(each_hop => hop.spelling(each_hop)).join(" ") }
@@ -10,7 +12,11 @@ pub spec fn listing(hops: [Hop]) -> [u8] {
 pub fn listed(hops: [Hop]) -> Text {
   claim result == listing(hops)
 
-  if hops.is_empty() { "none" } else { hops.map(each_hop => each_hop.text()).join(" ") }
+  spaced(hops.map(each_hop => each_hop.text()))
+}
+
+fn spaced(names: [Text]) -> Text {
+  if names.is_empty() { "none" } else { names.join(" ") }
 }
 
 fn row(label: Str, value: Str) -> Text { "  {label.pad_end(12)} {value}" }
@@ -31,7 +37,10 @@ pub fn rows_for(hops: [Hop], net: Network) -> List<Text> {
   claim result[1] == "  Hops:        " + signed_decimal(total) + " of {net.ceiling}{warning}"
 
   // The stations after a spent alias are flagged, and no others are.
-  claim result[2] == "  Reaches:     " + listing(route.stations(hops, false))
+  claim if net.coverage is none {
+    result[2] == "  Reaches:     " + listing(route.stations(hops, false))
+  }
+
   claim if route.strands_a_station(hops) {
     result[result.size - 1] == "  UNREACHABLE: " + listing(route.stations(hops, true))
   } else {
@@ -42,11 +51,12 @@ pub fn rows_for(hops: [Hop], net: Network) -> List<Text> {
   if route.is_over_ceiling(hops, net.ceiling) { usage.add(", OVER THE CEILING") }
 
   reach = route.reach(hops)
-  var rows: List<Text> = [
-    row("Path:", listed(hops)),
-    row("Hops:", usage),
-    row("Reaches:", listed(reach.reached)),
-  ]
+  var rows: List<Text> = [row("Path:", listed(hops)), row("Hops:", usage)]
+  if net.coverage is some(area) {
+    rows.append(trip_rows(hops, area, reach.unreachable))
+  } else {
+    rows.push(row("Reaches:", listed(reach.reached)))
+  }
 
   unheard = hops.filter(each_hop => each_hop is :station(callsign) and not net.heard.has(callsign))
   if not unheard.is_empty() { rows.push(row("Not heard:", listed(unheard))) }
@@ -55,6 +65,21 @@ pub fn rows_for(hops: [Hop], net: Network) -> List<Text> {
   }
 
   if not reach.unreachable.is_empty() { rows.push(row("UNREACHABLE:", listed(reach.unreachable))) }
+
+  rows
+}
+
+fn trip_rows(hops: [Hop], area: Coverage, unreachable: [Hop]) -> List<Text> {
+  sent = trip.follow(hops, area)
+  flagged = Set.of(unreachable.map(station => station.text()))
+  var rows: List<Text> = [
+    row("Reaches:", spaced(sent.reached(area).filter(station => not flagged.has(station)))),
+    row("Relayed by:", spaced(sent.relays())),
+  ]
+
+  if sent.dies_at is some(last) {
+    rows.push(row("Dies at:", "{last.text()}, as nobody relays hop {sent.senders.size}"))
+  }
 
   rows
 }

@@ -1,5 +1,5 @@
-fn review_of(path: Str) -> Text {
-  net = network.parse("ceiling 7\nalias AREA\nstation K1ABC\nstation W2XYZ")
+fn review_of(path: Str, more_lines: Str = "") -> Text {
+  net = network.parse("ceiling 7\nalias AREA\nstation K1ABC\nstation W2XYZ\n{more_lines}")
   describe(path.words().map(word => net.parse_hop(word)), net)
 }
 
@@ -25,5 +25,32 @@ test "a spent alias gets a warning even if no station follows it" {
     "  Hops:        2 of 7",
     "  Reaches:     none",
     "  Stops at:    AREA-0, which has run out",
+  ]
+}
+
+const line_of_two = """
+  home N0CALL
+  repeater W2XYZ AREA
+  repeater K1ABC AREA
+  hears W2XYZ N0CALL
+  hears K1ABC W2XYZ
+  hears N0CALL W2XYZ
+  """
+
+test "with a home, an empty path shows who hears it" {
+  expect review_of("", line_of_two).lines()[2..] == ["  Reaches:     W2XYZ", "  Relayed by:  none"]
+  expect review_of("", "home N0CALL").lines()[2..] == ["  Reaches:     none", "  Relayed by:  none"]
+}
+
+test "steps are numbered along the whole path, and the old rows follow the new ones" {
+  expect review_of("W2XYZ AREA-6 N0CALL AREA-0 K1ABC", line_of_two).lines() == [
+    "  Path:        W2XYZ AREA-6 N0CALL AREA-0 K1ABC",
+    "  Hops:        9 of 7, OVER THE CEILING",
+    "  Reaches:     W2XYZ",
+    "  Relayed by:  W2XYZ K1ABC",
+    "  Dies at:     AREA-6, as nobody relays hop 3",
+    "  Not heard:   N0CALL",
+    "  Stops at:    AREA-0, which has run out",
+    "  UNREACHABLE: K1ABC",
   ]
 }
