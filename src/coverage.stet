@@ -16,6 +16,10 @@ pub fn Coverage.add_repeater(edit self, callsign: Str, aliases: [Str]) {
   for alias in aliases { known.add(alias) }
 }
 
+pub fn Coverage.hears(self, listener: Str, sender: Str) -> Bool {
+  @listeners.get(sender) is some(listeners) and listeners.has(listener)
+}
+
 // The stations that hear any of the senders, once each and in ASCII order.
 pub fn Coverage.audience(self, senders: [Text]) -> List<Text> {
   var found = Set<Text>()

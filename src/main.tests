@@ -88,6 +88,22 @@ test "a station that's flagged isn't listed as reached, though it hears a relay"
   ])
 }
 
+test "a route takes the place of the path" with scenarios {
+  expect_with_home("area-1\n/route g0far\n", 0, "HILLTOP,W2XYZ,VE3AA\n", [
+    "  Reaches:     G0FAR HILLTOP K1ABC-7 K9CAR VE3AA W2XYZ",
+    "  Relayed by:  HILLTOP W2XYZ VE3AA",
+  ])
+}
+
+test "a route that can't be made ends a piped run" with scenarios {
+  (input, message) = each(
+    ("/route zl1far\n", "ZL1FAR needs 4 hops, and the ceiling is 3."),
+    ("/route w1out\n", "No path reaches W1OUT."),
+    ("hilltop\n/route k1abc-7\n", "K1ABC-7 hears you directly."),
+  )
+  expect_with_home(input, 1, "", [message])
+}
+
 test "a script with a mistake in it gets no path" with scenarios {
   input = each("", "W2XYZ\nARAE-2\nRELAY\n", "AREA-6\n", "AREA-0\nW2XYZ\n", "W2XYZ\n/quit\n")
   with_tool(() => {
@@ -459,6 +475,19 @@ test "at a terminal, mistakes can be put right" with scenarios {
     press(app, "/done\r", "a station after an alias that has run out.\nhop>")
     press(app, "/clear\rrelay\r\r", "Save and use RELAY? [y/n]")
     expect_ending(app, "y\r", 0, "RELAY\n")
+  })
+}
+
+test "at a terminal, a route can be completed, edited, saved and recalled" with scenarios {
+  with_tool(() => {
+    write_file("net", coverage_network)
+    app = start_at_terminal("net --history past")
+    press(app, "/route g0\t", "hop> /route G0FAR")
+    press(app, "\r", "Relayed by:  HILLTOP W2XYZ VE3AA\nhop>")
+    press(app, "/route w1out\r", "No path reaches W1OUT.\nhop>")
+    press(app, "/undo\rarea\r\r", "Save and use HILLTOP W2XYZ AREA? [y/n]")
+    expect_ending(app, "y\r", 0, "HILLTOP,W2XYZ,AREA\n")
+    expect run_command("net --history past", input: "/recall 1").stdout == "HILLTOP,W2XYZ,AREA\n"
   })
 }
 

@@ -4,6 +4,7 @@ import ./hop { Hop }
 import ./network { Network }
 import ./review
 import ./route { Accepted }
+import ./search
 
 // `earlier` holds the history's paths, oldest first. They stay text until they're recalled, since
 // the network may have changed since they were saved.
@@ -25,6 +26,7 @@ const help = """
     Up, Ctrl-R  bring an earlier path onto the line
     /history    list the earlier paths
     /recall N   start again from one of them, where 1 is the newest
+    /route CALL replace the path with the fewest repeaters that reach that station
     /undo       remove the last hop
     /clear      remove all the hops
     /done       finish the path, as an empty line does at a terminal
@@ -68,7 +70,7 @@ pub fn Session.enter(edit self, line: Str) -> Reply {
   spec words = hop.capitals(line).word_list()
   spec before = old @hops
   spec is_adding = words.size > 0 and not words[0].starts_with("/")
-  spec is_editing = is_adding or words is ["/UNDO"] | ["/CLEAR"] | ["/RECALL", _]
+  spec is_editing = is_adding or words is ["/UNDO"] | ["/CLEAR"] | ["/RECALL", _] | ["/ROUTE", _]
 
   // An entry adds just the hops that were typed, in order, after those that were there.
   claim if is_adding { succeeds == has_no_mistake(line, @net) }
@@ -114,6 +116,7 @@ pub fn Session.enter(edit self, line: Str) -> Reply {
     ["/FIND", typed] => return :shown(@find(typed))
     ["/HISTORY"] => return :shown(@list_earlier())
     ["/RECALL", number] => @hops = @recall(number)
+    ["/ROUTE", callsign] => @hops = @route_to(callsign)
     ["/UNDO"] => _ = @hops.pop()
     ["/CLEAR"] => @hops.clear()
     [first, ..] if first.starts_with("/") => fail Mistake { message: "No such command. Try /help." }
@@ -162,6 +165,24 @@ fn Session.recall(self, number: Str) -> List<Hop> {
   }
 
   fail Mistake { message: "No earlier path has that number. Try /history." }
+}
+
+fn Session.route_to(self, callsign: Str) -> List<Hop> {
+  area = @net.coverage else fail Mistake { message: "The network file has no home." }
+  if callsign == area.home or not @net.heard.has(callsign) {
+    fail Mistake { message: "Can't route to {callsign}." }
+  }
+
+  chain = search.shortest_chain(callsign, area)
+    else fail Mistake { message: "No path reaches {callsign}." }
+  if chain.is_empty() { fail Mistake { message: "{callsign} hears you directly." } }
+  if chain.size > @net.ceiling {
+    fail Mistake {
+      message: "{callsign} needs {chain.size} hops, and the ceiling is {@net.ceiling}.",
+    }
+  }
+
+  chain.map(repeater => Hop.station(repeater))
 }
 
 fn Session.finish(self) -> Accepted {

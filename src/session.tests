@@ -81,3 +81,30 @@ test "a recalled path is judged by today's network" {
   expect session.mistake("/recall 3")
     == "Can't use ZONE-2: it isn't an honored alias, a heard station or a callsign."
 }
+
+test "a route needs a home, and help lists the command" {
+  var session = after(["K1ABC"])
+  expect session.mistake("/route " + each("W2XYZ", "NOBODY")) == "The network file has no home."
+  expect session.path() == "K1ABC"
+  expect session.enter("/help") is :shown(text) and text.contains("/route CALL")
+}
+
+const coverage_network: [u8] = embed "../coverage.example"
+
+test "a route that can't be made says why, and leaves the path as it was" {
+  (line, message) = each(
+    ("/route n0call", "Can't route to N0CALL."),
+    ("/route k9new", "Can't route to K9NEW."),
+    ("/route area", "Can't route to AREA."),
+    ("/route hilltop", "HILLTOP hears you directly."),
+    ("/route w1out", "No path reaches W1OUT."),
+    ("/route zl1far", "ZL1FAR needs 4 hops, and the ceiling is 3."),
+    ("/route", "No such command. Try /help."),
+    ("/route w2xyz ve3aa", "No such command. Try /help."),
+  )
+  more_lines = each("", "station N0CALL\nhears N0CALL N0CALL")
+  var session = Session.new(network.parse(coverage_network.utf8_lossy() + more_lines), [])
+  _ = session.enter("AREA-1")
+  expect session.mistake(line) == message
+  expect session.path() == "AREA-1"
+}
