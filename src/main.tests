@@ -1,10 +1,12 @@
 // These tests run the real main on a simulated machine.
 import file_details
+import random
 import extra/tui
 import server/scenarios {
   CommandResult, HostProcess, becomes_true, check_all_or_nothing, check_concurrent, read_file,
   run_command, start_command, write_file,
 }
+import ./home_model { World }
 import ./model { Model, Run, Runs }
 
 const network_file = """
@@ -179,6 +181,43 @@ fn check_runs(runs: [Run], check_run: fn(Run, edit Model)) {
 
 test "piped runs match a simple model of the spec" (runs: Runs) with scenarios {
   with_tool(() => check_runs(runs, check_piped_run))
+}
+
+test "a home changes just the model's rows, and never the total, the flags or the outcome" (
+  seed: u64,
+) with scenarios {
+  var rng = random.new(seed)
+  world = World.draw(edit rng)
+  with_tool(() => {
+    write_file("plain", world.plain_lines().join("\n"))
+    write_file("net", world.network_file(edit rng))
+    for _ in 0..8 {
+      path = home_model.draw_path(edit rng)
+      var expected = run_command("plain", input: path.join(" "))
+      rows = expected.stderr.lines().map(row => "{row}")
+      expected.stderr = (rows[..2] + world.rows(path) + rows[3..]).join("\n") + "\n"
+      expect run_command("net", input: path.join(" ")) == expected
+    }
+  })
+}
+
+test "a route is the first path that the model finds by trying them all" (seed: u64)
+    with scenarios {
+  var rng = random.new(seed)
+  world = World.draw(edit rng)
+  with_tool(() => {
+    write_file("net", world.network_file(edit rng))
+    for station in home_model.stations {
+      outcome = run_command("net", input: "/route {station}")
+      match world.route(station) {
+        :path(path) => {
+          expect outcome.exit_code == 0 and outcome.stdout == "{path.join(",")}\n"
+          expect outcome.stderr.lines()[2..].join("\n") == world.rows(path).join("\n")
+        }
+        :mistake(message) => expect outcome == CommandResult { exit_code: 1, stderr: "{message}\n" }
+      }
+    }
+  })
 }
 
 table Blank      | text: Str {
