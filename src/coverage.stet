@@ -7,11 +7,35 @@ pub data Coverage {
   repeaters: Map<Text, Set<Text>> = Map(),  // for each repeater, the aliases that it relays for
 }
 
+pub spec fn is_heard_by(area: Coverage, sender: Text, listener: Text) -> Bool {
+  area.listeners.get(sender) is some(listeners) and listeners.has(listener)
+}
+
+pub spec fn relays_for(area: Coverage, station: Text, alias: Text) -> Bool {
+  area.repeaters.get(station) is some(aliases) and aliases.has(alias)
+}
+
 pub fn Coverage.add_listener(edit self, listener: Str, senders: [Str]) {
+  claim @home == old @home and identical(@repeaters, old @repeaters)
+  claim every from: Text, to: Text {
+    is_heard_by(self, from, to)
+      == (is_heard_by(old self, from, to) or to == listener and senders.has(from))
+  }
+
   for sender in senders { @listeners.get_or_insert(sender, Set()).add(listener) }
 }
 
 pub fn Coverage.add_repeater(edit self, callsign: Str, aliases: [Str]) {
+  claim @home == old @home and identical(@listeners, old @listeners)
+  claim every station: Text {
+    @repeaters.has(station) == ((old @repeaters).has(station) or station == callsign)
+  }
+
+  claim every station: Text, name: Text {
+    relays_for(self, station, name)
+      == (relays_for(old self, station, name) or station == callsign and aliases.has(name))
+  }
+
   edit known = @repeaters.get_or_insert(callsign, Set())
   for alias in aliases { known.add(alias) }
 }

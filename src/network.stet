@@ -40,12 +40,45 @@ spec fn sets_ceiling(lines: [Str], ceiling: Int) -> Bool {
   }
 }
 
-// The network has the file's ceiling, and just the aliases and stations that the file lists.
+// The line has this keyword and then this station.
+spec fn is_about(line: [u8], keyword: [u8], station: [u8]) -> Bool {
+  words = fields(line)
+  words.size >= 2 and words[0] == keyword and words[1] == station
+}
+
+// The line has this keyword and this station, and then this name among others.
+spec fn links(line: [u8], keyword: [u8], station: [u8], name: [u8]) -> Bool {
+  is_about(line, keyword, station) and fields(line)[2..].has(name)
+}
+
+// Stations hear and relay just as these lines say.
+spec fn describes_coverage(lines: [Str], area: Coverage) -> Bool {
+  (every sender: Text, listener: Text {
+    coverage.is_heard_by(area, sender, listener)
+      == any line in lines { links(line, "HEARS", listener, sender) }
+  })
+    and (every station: Text {
+      area.repeaters.has(station) == any line in lines { is_about(line, "REPEATER", station) }
+    })
+    and every station: Text, alias: Text {
+      coverage.relays_for(area, station, alias)
+        == any line in lines { links(line, "REPEATER", station, alias) }
+    }
+}
+
+// The network has the file's ceiling, and just the aliases, stations, home and coverage that the
+// file lists.
 pub spec fn describes(lines: [Str], net: Network) -> Bool {
   sets_ceiling(lines, net.ceiling)
     and (every name: Text { net.aliases.has(name) == lists(lines, "ALIAS", name) })
     and (every callsign: Text { net.heard.has(callsign) == lists(lines, "STATION", callsign) })
+    and (every home: Text {
+      (net.coverage is some(area) and area.home == home) == lists(lines, "HOME", home)
+    })
+    and if net.coverage is some(area) { describes_coverage(lines, area) }
 }
+
+spec fn Listing.has_home(self, name: Text) -> Bool { @home is some((home, _)) and home == name }
 
 fn invalid_line(number: Int, message: Str) -> Invalid {
   Invalid { message: "line {number}: {message}" }
@@ -71,6 +104,12 @@ fn Listing.add_line(edit self, number: Int, line: Str) {
   claim if succeeds {
     every name: Text {
       @heard.has(name) == ((old @heard).has(name) or fields(line) == ["STATION", name])
+    }
+  }
+
+  claim if succeeds {
+    every name: Text {
+      @has_home(name) == ((old self).has_home(name) or fields(line) == ["HOME", name])
     }
   }
 
@@ -121,6 +160,14 @@ fn Listing.check_callsign(self, number: Int, callsign: Str) {
 }
 
 fn Listing.read_coverage(self, lines: [Str]) -> Coverage? {
+  claim if succeeds {
+    if result is some(area) {
+      @has_home(area.home) and describes_coverage(lines, area)
+    } else {
+      @home is none
+    }
+  }
+
   (home, home_line) = @home else {
     number = try @first_coverage_line
     fail invalid_line(number, "hears and repeater need a line such as home N0CALL")
@@ -128,12 +175,42 @@ fn Listing.read_coverage(self, lines: [Str]) -> Coverage? {
 
   @check_callsign(home_line, home)
   var area = Coverage { home }
-  for index, line in lines { @add_coverage_line(edit area, index + 1, line) }
+  for index, line in lines {
+    invariant area.home == home and describes_coverage(lines[..index], area)
+
+    @add_coverage_line(edit area, index + 1, line)
+  }
+
   area
 }
 
 fn Listing.add_coverage_line(self, edit area: Coverage, number: Int, line: Str) {
+  claim area.home == (old area).home
+  claim if succeeds {
+    every sender: Text, listener: Text {
+      coverage.is_heard_by(area, sender, listener)
+        == (coverage.is_heard_by(old area, sender, listener)
+          or links(line, "HEARS", listener, sender))
+    }
+  }
+
+  claim if succeeds {
+    every station: Text {
+      area.repeaters.has(station)
+        == ((old area).repeaters.has(station) or is_about(line, "REPEATER", station))
+    }
+  }
+
+  claim if succeeds {
+    every station: Text, alias: Text {
+      coverage.relays_for(area, station, alias)
+        == (coverage.relays_for(old area, station, alias)
+          or links(line, "REPEATER", station, alias))
+    }
+  }
+
   content = line.cut('#').0.upper_ascii()
+  prove content == hop.capitals(line.cut('#').0)
   words = content.words().list()
   match words {
     ["HEARS", listener, ..] => {
@@ -178,6 +255,10 @@ pub fn parse(text: Str) -> Network {
 
     invariant every name: Text {
       listing.heard.has(name) == lists(lines[..index], "STATION", name)
+    }
+
+    invariant every name: Text {
+      listing.has_home(name) == lists(lines[..index], "HOME", name)
     }
 
     listing.add_line(index + 1, line)
