@@ -15,6 +15,21 @@ pub spec fn relays_for(area: Coverage, station: Text, alias: Text) -> Bool {
   area.repeaters.get(station) is some(aliases) and aliases.has(alias)
 }
 
+// The station is a repeater, and the hop is its own callsign or one of its aliases.
+pub spec fn answers_to(area: Coverage, station: Text, wanted: Hop) -> Bool {
+  match wanted {
+    :station(callsign) => area.repeaters.has(station) and callsign == station
+    :alias(name, _) => relays_for(area, station, name)
+  }
+}
+
+// Each name comes once, in ASCII order.
+pub spec fn is_ascending(names: [Text]) -> Bool {
+  every later in 0..names.size {
+    every earlier in 0..later { names[earlier] < names[later] }
+  }
+}
+
 pub fn Coverage.add_listener(edit self, listener: Str, senders: [Str]) {
   claim @home == old @home and identical(@repeaters, old @repeaters)
   claim every from: Text, to: Text {
@@ -46,8 +61,17 @@ pub fn Coverage.hears(self, listener: Str, sender: Str) -> Bool {
 
 // The stations that hear any of the senders, once each and in ASCII order.
 pub fn Coverage.audience(self, senders: [Text]) -> List<Text> {
+  claim is_ascending(result)
+  claim every listener: Text {
+    result.has(listener) == any sender in senders { is_heard_by(self, sender, listener) }
+  }
+
   var found = Set<Text>()
-  for sender in senders {
+  for at, sender in senders {
+    invariant every listener: Text {
+      found.has(listener) == any done in senders[..at] { is_heard_by(self, done, listener) }
+    }
+
     if @listeners.get(sender) is some(listeners) { found.add_all(listeners) }
   }
 

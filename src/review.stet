@@ -9,6 +9,43 @@ pub spec fn listing(hops: [Hop]) -> [u8] {
   if hops.size == 0 { "none" } else { hops.map(each_hop => hop.spelling(each_hop)).join(" ") }
 }
 
+spec fn name_list(names: [Text]) -> [u8] {
+  if names.size == 0 { "none" } else { names.map(name => name.bytes).join(" ") }
+}
+
+// The row has, once each and in ASCII order, just the stations that the message gets to, but for
+// home and those that are flagged.
+pub spec fn shows_reached(shown: [u8], hops: [Hop], area: Coverage) -> Bool {
+  any names: List<Text> {
+    are_reached(names, hops, area) and shown == "  Reaches:     " + name_list(names)
+  }
+}
+
+spec fn are_reached(names: [Text], hops: [Hop], area: Coverage) -> Bool {
+  coverage.is_ascending(names) and every station: Text {
+    names.has(station)
+      == (trip.gets_to(hops, area, station)
+        and station != area.home
+        and not route.stations(hops, true).has(:station(station)))
+  }
+}
+
+// The first row has each step's relays in turn. The second says where the message dies, if it does.
+spec fn shows_relays(rows: [Text], sent: trip.Trip) -> Bool {
+  rows.size > 0
+    and rows[0] == "  Relayed by:  " + name_list(sent.senders[1..].flat_map(step => step))
+    and if sent.dies_at is some(last) {
+      rows.size > 1
+        and rows[1]
+          == "  Dies at:     "
+            + hop.spelling(last)
+            + ", as nobody relays hop "
+            + signed_decimal(sent.senders.size)
+    } else {
+      every shown in rows { not shown.starts_with("  Dies at") }
+    }
+}
+
 pub fn listed(hops: [Hop]) -> Text {
   claim result == listing(hops)
 
@@ -47,6 +84,11 @@ pub fn rows_for(hops: [Hop], net: Network) -> List<Text> {
     every shown in result { not shown.starts_with("  UNREACHABLE") }
   }
 
+  // Given a home, the next rows say where the message really goes.
+  claim if net.coverage is some(area) {
+    shows_reached(result[2], hops, area) and shows_relays(result[3..], trip.follow(hops, area))
+  }
+
   var usage = "{route.total(hops)} of {net.ceiling}"
   if route.is_over_ceiling(hops, net.ceiling) { usage.add(", OVER THE CEILING") }
 
@@ -70,10 +112,19 @@ pub fn rows_for(hops: [Hop], net: Network) -> List<Text> {
 }
 
 fn trip_rows(hops: [Hop], area: Coverage, unreachable: [Hop]) -> List<Text> {
+  proved require unreachable == route.stations(hops, true)
+  claim result.size >= 2
+    and shows_reached(result[0], hops, area)
+    and shows_relays(result[1..], trip.follow(hops, area))
+  claim every shown in result { not shown.starts_with("  UNREACHABLE") }
+
   sent = trip.follow(hops, area)
   flagged = Set.of(unreachable.map(station => station.text()))
+  prove every station: Text { flagged.has(station) == unreachable.has(:station(station)) }
+  reached = sent.reached(area).filter(station => not flagged.has(station))
+  prove are_reached(reached, hops, area)
   var rows: List<Text> = [
-    row("Reaches:", spaced(sent.reached(area).filter(station => not flagged.has(station)))),
+    row("Reaches:", spaced(reached)),
     row("Relayed by:", spaced(sent.relays())),
   ]
 

@@ -32,6 +32,8 @@ pub spec fn may_be_sent(hops: [Hop], ceiling: Int) -> Bool {
 
 // The named stations that follow a spent alias, or else those that don't, in the path's order.
 pub spec fn stations(hops: [Hop], are_stranded: Bool) -> [Hop] {
+  claim every each_hop in result { each_hop is :station(_) }
+
   last = hops.last() else return []
   before = hops[..hops.size - 1]
   is_stranded = before.any(earlier => earlier is :alias(_, some(0)))
