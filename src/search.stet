@@ -1,33 +1,86 @@
 // Finds the fewest repeaters that get a message from home to a station.
+part search_proofs
+
 import ./coverage { Coverage }
+import ./hop { Hop }
+import ./route
+import ./trip
+
+// The path that names these stations.
+pub spec fn path_of(chain: [Text]) -> [Hop] { chain.map(callsign => Hop.station(callsign)) }
+
+// No path with fewer hops gets to the station, even with aliases.
+pub spec fn needs_at_least(count: Int, station: Text, area: Coverage) -> Bool {
+  every hops: List<Hop> {
+    if trip.gets_to(hops, area, station) { route.hops_consumed(hops) >= count }
+  }
+}
+
+pub spec fn is_out_of_reach(station: Text, area: Coverage) -> Bool {
+  every hops: List<Hop> { not trip.gets_to(hops, area, station) }
+}
 
 // The repeaters in the order that they relay, which is empty if the station hears home. Among
 // equals it's the first in ASCII order, from the first hop on. Returns none if there's no way.
 pub fn shortest_chain(station: Str, area: Coverage) -> List<Text>? {
-  rings = leading_to(station, try rings_until_heard(station, area), area)
+  claim if result is some(chain) {
+    trip.gets_to(path_of(chain), area, station) and needs_at_least(chain.size, station, area)
+  } else {
+    is_out_of_reach(station, area)
+  }
+
+  claim (result is some([])) == coverage.is_heard_by(area, area.home, station)
+
+  all_rings = try rings_until_heard(station, area)
+  spec full = all_rings
+  rings = leading_to(station, all_rings, area)
 
   // Every repeater that's left leads on to the station, so the first that hears is the best.
   var chain: List<Text> = [area.home]
-  for ring in rings[1..] {
+  for at, ring in rings[1..] {
+    invariant chain.size == at + 1 and walks(chain, full, area)
+
     next = ring.first_where(repeater => area.hears(repeater, chain[chain.size - 1]))
       else panic("each repeater that's left is heard in the next ring")
     chain.push(next)
   }
 
+  prove coverage.is_heard_by(area, chain[chain.size - 1], station)
+  proof walk_is_relayed(chain, full, area, chain.size - 1)
   chain[1..]
 }
 
 // Ring 0 is home, and ring n has the repeaters that can relay at step n and no sooner, in ASCII
 // order. The last ring is the first in which the station hears someone.
 fn rings_until_heard(station: Str, area: Coverage) -> List<List<Text>>? {
+  claim if result is some(found) {
+    are_rings(found, area)
+      and hears_any(station, found[found.size - 1], area)
+      and needs_at_least(found.size - 1, station, area)
+  } else {
+    is_out_of_reach(station, area)
+  }
+
+  claim (result is some([_])) == coverage.is_heard_by(area, area.home, station)
+
   var rings: List<List<Text>> = [[area.home]], seen = Set.of([area.home])
   loop {
+    invariant are_rings(rings, area) and trip.gathers(seen, rings)
+    invariant every at in 0..rings.size - 1 { not hears_any(station, rings[at], area) }
+
     outermost = rings[rings.size - 1]
-    if outermost.any(sender => area.hears(station, sender)) { return rings }
+    if outermost.any(sender => area.hears(station, sender)) {
+      proof needs_every_ring(station, rings, area)
+      return rings
+    }
 
     next = area.audience(outermost)
       .filter(listener => area.repeaters.has(listener) and not seen.has(listener))
-    if next.is_empty() { return none }
+    prove are_rings(rings + [next], area)
+    if next.is_empty() {
+      proof needs_every_ring(station, rings + [next], area)
+      return none
+    }
 
     seen.extend(next)
     rings.push(next)
@@ -36,9 +89,19 @@ fn rings_until_heard(station: Str, area: Coverage) -> List<List<Text>>? {
 
 // Drops the dead ends, working inward from the station.
 fn leading_to(station: Str, take rings: List<List<Text>>, area: Coverage) -> List<List<Text>> {
+  claim result.size == (old rings).size
+  claim every at in 0..result.size { is_pruned(at, result, old rings, station, area) }
+
   var onward = Set<Text>()
   onward.add(station)
   for at in reverse 0..rings.size {
+    invariant rings.size == (old rings).size
+      and every inner in 0..at { rings[inner] == (old rings)[inner] }
+    invariant every done in at..rings.size { is_pruned(done, rings, old rings, station, area) }
+    invariant every name: Text {
+      onward.has(name) == if at == rings.size { name == station } else { rings[at].has(name) }
+    }
+
     rings[at].retain(sender => area.audience([sender]).any(listener => onward.has(listener)))
     onward = Set.of(rings[at])
   }

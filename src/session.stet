@@ -1,10 +1,12 @@
 // The path being built, and what each line that the operator enters does to it.
 import ./completion
+import ./coverage
 import ./hop { Hop }
 import ./network { Network }
 import ./review
 import ./route { Accepted }
 import ./search
+import ./trip
 
 // `earlier` holds the history's paths, oldest first. They stay text until they're recalled, since
 // the network may have changed since they were saved.
@@ -57,6 +59,27 @@ pub spec fn names_exactly(entry: Str, hops: [Hop], net: Network) -> Bool {
     and every at in 0..hops.size { hop.stands_for(words[at], hops[at], net.aliases) }
 }
 
+// It's a listed station other than home, it doesn't hear home, and some path within the ceiling
+// gets to it.
+pub spec fn can_route_to(station: Text, net: Network) -> Bool {
+  net.coverage is some(area)
+    and net.heard.has(station)
+    and station != area.home
+    and not coverage.is_heard_by(area, area.home, station)
+    and any hops: List<Hop> {
+      trip.gets_to(hops, area, station) and route.hops_consumed(hops) <= net.ceiling
+    }
+}
+
+// The path names only stations, may be sent, and gets to this one. No path with fewer hops does.
+pub spec fn is_route_to(station: Text, hops: [Hop], net: Network) -> Bool {
+  net.coverage is some(area)
+    and (every each_hop in hops { each_hop is :station(_) })
+    and route.may_be_sent(hops, net.ceiling)
+    and trip.gets_to(hops, area, station)
+    and search.needs_at_least(route.hops_consumed(hops), station, area)
+}
+
 pub fn Session.enter(edit self, line: Str) -> Reply {
   // A path is finished only as it stands, and only within the network's ceiling.
   claim if succeeds and result is :finished(path) {
@@ -89,6 +112,13 @@ pub fn Session.enter(edit self, line: Str) -> Reply {
         and if succeeds { names_exactly(recalled, @hops, @net) }
     } else {
       fails
+    }
+  }
+
+  // So does a route, which is found whenever there is one.
+  claim every station: Text {
+    if words == ["/ROUTE", station] {
+      succeeds == can_route_to(station, @net) and if succeeds { is_route_to(station, @hops, @net) }
     }
   }
 
@@ -168,6 +198,9 @@ fn Session.recall(self, number: Str) -> List<Hop> {
 }
 
 fn Session.route_to(self, callsign: Str) -> List<Hop> {
+  claim succeeds == can_route_to(callsign, @net)
+  claim if succeeds { is_route_to(callsign, result, @net) }
+
   area = @net.coverage else fail Mistake { message: "The network file has no home." }
   if callsign == area.home or not @net.heard.has(callsign) {
     fail Mistake { message: "Can't route to {callsign}." }
@@ -175,6 +208,7 @@ fn Session.route_to(self, callsign: Str) -> List<Hop> {
 
   chain = search.shortest_chain(callsign, area)
     else fail Mistake { message: "No path reaches {callsign}." }
+  prove route.hops_consumed(search.path_of(chain)) == chain.size
   if chain.is_empty() { fail Mistake { message: "{callsign} hears you directly." } }
   if chain.size > @net.ceiling {
     fail Mistake {
