@@ -1,4 +1,4 @@
-// Why the search's chain is relayed, and why no path is shorter.
+// Why the search's chain is relayed, and why no path is shorter or comes before it.
 part of search
 
 spec fn hears_any(listener: Text, senders: [Text], area: Coverage) -> Bool {
@@ -96,5 +96,78 @@ proof fn walk_is_relayed(chain: [Text], rings: [List<Text>], area: Coverage, las
   if last > 0 {
     walk_is_relayed(chain, rings, area, last - 1)
     each_name_is_a_step(chain[1..], last)
+  }
+}
+
+// Each station of the chain is the first in its ring that hears the one before.
+spec fn is_greedy(chain: [Text], kept: [List<Text>], area: Coverage) -> Bool {
+  chain.size <= kept.size and every at in 1..chain.size {
+    every rival in kept[at] {
+      if coverage.is_heard_by(area, chain[at - 1], rival) { chain[at] <= rival }
+    }
+  }
+}
+
+// The message is sent at this step by someone who's left in that ring.
+spec fn is_on_course(hops: [Hop], kept: [List<Text>], area: Coverage, step: Int) -> Bool {
+  0 <= step < kept.size and any sender in kept[step] { trip.sends(hops, area, step, sender) }
+}
+
+// A path that's as short as can be never goes through a dead end.
+proof fn stays_on_course(
+  hops: [Hop],
+  kept: [List<Text>],
+  rings: [List<Text>],
+  station: Text,
+  area: Coverage,
+  step: Int,
+) {
+  require are_rings(rings, area), 0 <= step < rings.size, kept.size == rings.size
+  require every at in 0..kept.size { is_pruned(at, kept, rings, station, area) }
+  require every at in 0..rings.size - 1 { not hears_any(station, rings[at], area) }
+  require trip.gets_to(hops, area, station), route.hops_consumed(hops) < rings.size
+  claim is_on_course(hops, kept, area, step)
+  decreases rings.size - step
+
+  stays_within(hops, rings, area, step)
+  prove is_pruned(step, kept, rings, station, area)
+  if step + 1 < rings.size {
+    stays_on_course(hops, kept, rings, station, area, step + 1)
+    prove is_pruned(step + 1, kept, rings, station, area)
+  } else {
+    prove every at in 0..rings.size {
+      every sender: Text {
+        if trip.sends(hops, area, at, sender) { is_within(sender, rings, at + 1) }
+      }
+    } by {
+      stays_within(hops, rings, area, at)
+    }
+  }
+}
+
+proof fn greedy_comes_first(
+  chain: [Text],
+  other: [Text],
+  kept: [List<Text>],
+  rings: [List<Text>],
+  station: Text,
+  area: Coverage,
+) {
+  require are_rings(rings, area), kept.size == rings.size == chain.size == other.size + 1
+  require every at in 0..kept.size { is_pruned(at, kept, rings, station, area) }
+  require every at in 0..rings.size - 1 { not hears_any(station, rings[at], area) }
+  require trip.gets_to(path_of(other), area, station),
+    is_greedy(chain, kept, area),
+    chain[0] == area.home
+  claim comes_first(chain[1..], other)
+
+  prove route.hops_consumed(path_of(other)) == other.size
+  prove every at in 0..other.size {
+    if chain[1..][..at] == other[..at] { chain[at + 1] <= other[at] }
+  } by {
+    stays_on_course(path_of(other), kept, rings, station, area, at + 1)
+    each_name_is_a_step(other, at + 1)
+    if at > 0 { each_name_is_a_step(other, at) }
+    prove kept[at + 1].has(other[at]) and coverage.is_heard_by(area, chain[at], other[at])
   }
 }

@@ -71,10 +71,13 @@ pub spec fn can_route_to(station: Text, net: Network) -> Bool {
     }
 }
 
-// The path names only stations, may be sent, and gets to this one. No path with fewer hops does.
+// The path names only stations, may be sent, and gets to this one. No path with fewer hops does,
+// and no other of as many names comes before it.
 pub spec fn is_route_to(station: Text, hops: [Hop], net: Network) -> Bool {
   net.coverage is some(area)
-    and (every each_hop in hops { each_hop is :station(_) })
+    and (any chain: List<Text> {
+      hops == search.path_of(chain) and search.wins_ties(chain, station, area)
+    })
     and route.may_be_sent(hops, net.ceiling)
     and trip.gets_to(hops, area, station)
     and search.needs_at_least(route.hops_consumed(hops), station, area)
