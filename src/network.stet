@@ -175,11 +175,7 @@ fn Listing.read_coverage(self, lines: [Str]) -> Coverage? {
 
   @check_callsign(home_line, home)
   var area = Coverage { home }
-  for index, line in lines {
-    invariant area.home == home and describes_coverage(lines[..index], area)
-
-    @add_coverage_line(edit area, index + 1, line)
-  }
+  for index, line in lines { @add_coverage_line(edit area, index + 1, line) }
 
   area
 }

@@ -78,10 +78,7 @@ proof fn each_name_is_a_step(chain: [Text], step: Int) {
   claim trip.hop_at(path_of(chain), step) is some(:station(callsign))
     and callsign == chain[step - 1]
 
-  if step > 1 {
-    prove path_of(chain)[1..] == path_of(chain[1..])
-    each_name_is_a_step(chain[1..], step - 1)
-  }
+  if step > 1 { each_name_is_a_step(chain[1..], step - 1) }
 }
 
 // A message on such a chain is sent by each of its stations in turn, and by nobody else.
@@ -161,7 +158,6 @@ proof fn greedy_comes_first(
     chain[0] == area.home
   claim comes_first(chain[1..], other)
 
-  prove route.hops_consumed(path_of(other)) == other.size
   prove every at in 0..other.size {
     if chain[1..][..at] == other[..at] { chain[at + 1] <= other[at] }
   } by {

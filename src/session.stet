@@ -211,7 +211,6 @@ fn Session.route_to(self, callsign: Str) -> List<Hop> {
 
   chain = search.shortest_chain(callsign, area)
     else fail Mistake { message: "No path reaches {callsign}." }
-  prove route.hops_consumed(search.path_of(chain)) == chain.size
   if chain.is_empty() { fail Mistake { message: "{callsign} hears you directly." } }
   if chain.size > @net.ceiling {
     fail Mistake {
