@@ -98,12 +98,14 @@ pub fn follow(hops: [Hop], area: Coverage) -> Trip {
   Trip { senders, dies_at: none }
 }
 
+// The set has just the stations that are in some group.
 pub spec fn gathers(all: Set<Text>, groups: [List<Text>]) -> Bool {
   every station: Text {
     all.has(station) == any group in groups { group.has(station) }
   }
 }
 
+// Once nobody sends at a step, nobody sends at any later one.
 proof fn silence_is_final(hops: [Hop], area: Coverage, silent: Int) {
   require silent > 0, is_silent(hops, area, silent)
   claim every step: Int, station: Text {
