@@ -17,10 +17,10 @@ None.
    add no alias to them.
 9. A path from `/route` is always accepted and reaches that station, and no path with fewer hops
    reaches it.
-10. Given a home, "Reaches" lists just the stations that the message gets to by my file, but for home
-    and any that's flagged unreachable.
-11. The `home`, `hears` and `repeater` lines never change a path's hop total, its UNREACHABLE row, or
-    whether it's accepted.
+10. Given a home, "Reaches" lists just the stations that the message gets to by my file, but for
+    home and any that's flagged unreachable.
+11. The `home`, `hears` and `repeater` lines never change a path's hop total, its UNREACHABLE row,
+    or whether it's accepted.
 
 ## Other rules
 - An alias has run out when its count is 0, so a station may follow `AREA-2` but not `AREA-0`. An
@@ -41,8 +41,8 @@ None.
 - A `repeater` line may name home, which still never relays. A station may be said to hear itself.
 - If `hears` or `repeater` lines have no `home`, the first of them is the line that's reported.
 - A message is followed past the ceiling, so a path that's over it still shows where it would go.
-- A station that relays and is named again after a spent alias is under "Relayed by" and UNREACHABLE,
-  and so isn't under "Reaches".
+- A station that relays and is named again after a spent alias is under "Relayed by" and
+  UNREACHABLE, and so isn't under "Reaches".
 - `/route` takes one callsign, in any case. With none or several, it's an unknown command.
 - A path with no hops is refused. A path may name the same station twice.
 - An entry that takes the path over the ceiling, or strands a station, is added and flagged. The

@@ -28,7 +28,8 @@ Build it with `stet build`, which writes tmp/main. Then give it a network file:
     K1ABC-7,AREA-3
 
 The network file has one `ceiling NUMBER` line, and any number of `alias NAME` and
-`station CALLSIGN` lines. `#` starts a comment. See [network.example](network.example).
+`station CALLSIGN` lines. `#` starts a comment. See [network.example](network.example). It may also
+say [who hears whom](#where-a-message-really-goes).
 
 | At the prompt | What it does |
 |-|-|
@@ -36,6 +37,7 @@ The network file has one `ceiling NUMBER` line, and any number of `alias NAME` a
 | Tab, or `/find TEXT` | Completes or lists stations and aliases by fuzzy match: `ar-2` gives `AREA-2` |
 | Up, Ctrl-R | Brings an earlier path onto the line |
 | `/history`, `/recall N` | Lists earlier paths, or starts again from one. 1 is the newest |
+| `/route CALL` | Replaces the path with the fewest repeaters that get the message to that station |
 | `/undo`, `/clear` | Removes the last hop, or all of them |
 | `/done`, or at a terminal an empty line | Finishes the path, unless it's over the ceiling or has an unreachable station |
 | `/quit`, Ctrl-C, Ctrl-D | Leaves without a path |
@@ -67,6 +69,49 @@ the run. The path is finished by `/done`, after which no line is entered, or by 
 It exits with 0 for a path, 1 for no path, 2 for a bad option or file, and 3 if the path couldn't be
 printed or saved.
 
+## Where a message really goes
+Three more kinds of line say who hears whom, as in [coverage.example](coverage.example):
+
+| Line | What it says |
+|-|-|
+| `home N0CALL` | This is your own station. It's given once, and needn't have a `station` line |
+| `hears A B C` | A hears B and C. It doesn't follow that they hear A |
+| `repeater A WIDE2 AREA` | A relays for its own callsign, and for these aliases, if there are any |
+
+They can come in any order, and lines about one station add up. `hears` and `repeater` need a `home`
+line, and may name only home, listed stations and listed aliases. Given a home, the review follows
+the message, and `/route` finds a path for you:
+
+    $ tmp/main coverage.example
+    The ceiling is 3 hops. An empty line finishes the path. /help says more.
+    hop> wide2-3
+      Path:        WIDE2-3
+      Hops:        3 of 3
+      Reaches:     HILLTOP K1ABC-7 K9CAR N3QRP-1 VE3AA W2XYZ
+      Relayed by:  HILLTOP K1ABC-7 N3QRP-1
+      Dies at:     WIDE2-3, as nobody relays hop 3
+    hop> /route zl1far
+    ZL1FAR needs 4 hops, and the ceiling is 3.
+    hop> /route g0far
+      Path:        HILLTOP W2XYZ VE3AA
+      Hops:        3 of 3
+      Reaches:     G0FAR HILLTOP K1ABC-7 K9CAR VE3AA W2XYZ
+      Relayed by:  HILLTOP W2XYZ VE3AA
+
+Home sends the message, and it then travels in steps, one for each hop that's counted. At each step
+it's relayed by every repeater that fits that station or alias, hears a sender of the step just
+before, and hasn't already sent it. It goes no further than a step that nobody relays, or an alias
+that has run out.
+- **Reaches** lists the stations that hear home or a relay, in ASCII order. It leaves out home, and
+  any station that's flagged UNREACHABLE.
+- **Relayed by** lists the relays step by step, in ASCII order within a step.
+- **Dies at** appears if the message gets to a step that nobody relays. Steps are numbered from 1
+  along the whole path. It's only a warning, since your file may be out of date.
+
+Among routes of the same length, `/route` takes the first in ASCII order, from the first hop on.
+It's a mistake, which leaves the path as it was, if there's no home, or the station is home, isn't
+listed, hears you directly, can't be reached, or needs more hops than the ceiling.
+
 ## What's proved
 The proofs run from the network file's text and the lines that you enter to the text that's shown,
 printed and saved. They rely on Stet's own libraries, as for splitting text and for reading and
@@ -76,13 +121,20 @@ replacing a file, and they don't say that the program never panics.
 - A hop that's parsed is written back as the same text. The prompt puts it in capitals first.
 - The prompt takes a hop exactly when it's well formed, and is an honored alias, a heard station or
   shaped like a callsign. It's an alias exactly when its name is among the network's aliases.
-- If the network file is accepted, the ceiling, aliases and stations are just those written in it.
+- If the network file is accepted, the ceiling, aliases, stations, home and repeaters, and who hears
+  whom, are just those written in it.
+- The ceiling, aliases and stations come only from their own lines. So `home`, `hears` and
+  `repeater` never change a path's hop total, its UNREACHABLE row, or whether it's accepted.
 
 **Entries**
 - An entry with no mistake adds exactly the hops that were typed, in order, after those already
   there. One that's refused leaves the path as it was.
 - `/undo` removes the last hop, `/clear` removes them all, and `/recall N` replaces them with the
-  hops of the Nth newest path in the history, as it was at the start. No other command changes them.
+  hops of the Nth newest path in the history, as it was at the start.
+- `/route` replaces them with named stations. That path would be accepted and gets the message to
+  the station, and no path with fewer hops does, even with aliases. Of those with as many named
+  stations that do, it's the first in ASCII order.
+- `/route` is refused in just the cases above. No other command changes the hops.
 - Each line that's read is entered once, as it was read, except that a pipe's blank lines never are.
 - In a pipe, only `/done` or the end of the input finishes the path, and a mistake means no path.
 - Each entry starts from the path that the one before it left, even after you answer no.
@@ -92,7 +144,9 @@ replacing a file, and they don't say that the program never panics.
 - Its Hops row has one for each named station plus each alias's count, or one if it has no count.
   It says OVER THE CEILING exactly when that's so.
 - Its UNREACHABLE row lists just the named stations after an alias with a count of 0, and is left
-  out if there are none. The Reaches row lists the others.
+  out if there are none. Without a home, the Reaches row lists the others.
+- With a home, the Reaches and Relayed by rows list just the stations that the rules above give, in
+  that order. Dies at is there exactly when those rules say, with the right hop and step.
 
 **What's printed**
 - Finishing accepts the path, unchanged, exactly when it has a hop, is within the ceiling and has no
@@ -114,11 +168,14 @@ replacing a file, and they don't say that the program never panics.
 
 ## What's only tested
 Whole runs are compared with a plain model of the spec (src/model.tests), through a pipe and at a
-terminal. That and the other tests cover:
+terminal. Piped runs with a home have a model of their own (src/home_model.tests). Those and the
+other tests cover:
 - That a good network file is accepted, and a bad one is refused.
 - Reading keys and lines, which answers mean yes, completion, Up, `/find` and `/history`.
 - The Not heard and Stops at rows, the messages for mistakes and refused formats, and the exit codes.
 - That completion offers an alias only with a count that the prompt takes.
-- That a message on an accepted path, relayed one hop at a time, meets every named station.
+- That a message on an accepted path, relayed one hop at a time, meets every named station, so long
+  as someone relays each hop.
+- That with 5,000 stations that each hear ten others, a review or a `/route` takes under a second.
 - Which file is the history, and that a saved path is recalled as the same hops.
 - That the history file survives a crash, a power cut, and several runs saving at once.
