@@ -1,7 +1,10 @@
 # Notes
 
 ## Open questions about the spec
-None.
+- Is it right to refuse `WIDE{hops}` when the network has the alias `WIDE2`? `{hops}` may be part of
+  a longer word, but a path of two hops would then print an alias that I never entered, against
+  rule 8. Refusing just that path would break rule 5. So a format is refused at the start if any
+  total from 0 to the ceiling would make it spell an alias, whichever path I meant to enter.
 
 ## Rules that must always hold
 1. A hop that's parsed is written back as the same text.
@@ -21,6 +24,8 @@ None.
     home and any that's flagged unreachable.
 11. The `home`, `hears` and `repeater` lines never change a path's hop total, its UNREACHABLE row,
     or whether it's accepted.
+12. The number printed for `{hops}` is always the total that the path's last review showed me.
+13. A format with neither `{home}` nor `{hops}` is checked and printed as if they didn't exist.
 
 ## Other rules
 - An alias has run out when its count is 0, so a station may follow `AREA-2` but not `AREA-0`. An
@@ -51,6 +56,9 @@ None.
 - Completion brings up no alias for a count that the prompt would refuse, as in `ar-03`. `ar-` gives
   `AREA-`, ready for its count. A count over the ceiling is offered, since such an entry is added.
 - A recalled path is checked against the network file as it is now.
+- A format is checked as it would be printed, with `{home}` and `{hops}` filled in. So neither may
+  touch `{path}`, and an alias named HOME or HOPS doesn't stop me from using them.
+- `{home}` without a `home` line is reported before any other fault of a format that has `{path}`.
 - A terminal that can't edit lines, as with TERM=dumb, has no Tab or Up, and doesn't bring a refused
   entry back. Ctrl-C there ends the program by its signal, and not with exit code 1.
 - A piped line is skipped if it has only white space of any kind, even no-break or zero-width spaces.
