@@ -14,7 +14,8 @@ import ./transmit
 // Builds a relay path hop by hop, and prints it.
 data Options {
   network: cli.File,  // the file of the hop ceiling, honored aliases and heard stations
-  format: transmit.Template = "\{path}",  // the line to print, with {path} where the hops go
+  // the line to print, with {path} where the hops go and {home} for your callsign
+  format: transmit.Template = "\{path}",
   separator: transmit.Separator = ",",  // what goes between the hops
   // where earlier paths are kept, in place of ~/.local/state/relay-path/history
   history: cli.File?,
@@ -31,12 +32,15 @@ Options is cli.Cli {
 type Failure = read_failed(Text) | write_failed(Text)
 
 // At most one line is printed: the finished path, in the operator's format. It keeps the spec's
-// rules, under the ceiling that's written in the network file.
+// rules, under the ceiling and with the home that are written in the network file.
 claim before io.write_stdout(bytes) {
   not io.write_stdout called and any cli.read<Options>(_, _, _, _, _) returned options {
     any dialog.build_path(_, _) returned some(path) {
-      bytes == transmit.line_for(path.hops, options.format, options.separator) + "\n"
-        and is_allowed_by(options.network, path)
+      any load_network(_) returned net {
+        is_read_from(options.network, net)
+          and bytes == transmit.line_for(path.hops, options.format, options.separator, net) + "\n"
+          and route.may_be_sent(path.hops, net.ceiling)
+      }
     }
   }
 }
@@ -48,7 +52,7 @@ claim before io.write_stdout(bytes) {
       any load_network(_) returned net {
         is_read_from(options.network, net)
           and bytes.strip_suffix("\n") is some(line)
-          and transmit.reads_as(line, path.hops, options.format, options.separator, net.aliases)
+          and transmit.reads_as(line, path.hops, options.format, options.separator, net)
       }
     }
   }
@@ -66,18 +70,12 @@ claim never uses Stdout except [
 // The history gets only the path that the operator finished, and only once it's been printed.
 claim before history.save(_, saved) {
   dialog.build_path returned some(saved)
-    and print_path(saved, _) returned _
+    and print_path(saved, _, _) returned _
     and io.write_stdout returned _
 }
 
 // Nothing else changes the disk, so one that can't be written never costs the operator a path.
 claim never uses files except [files.read, history.save]
-
-spec fn is_allowed_by(file: cli.File, path: Accepted) -> Bool {
-  any load_network(_) returned net {
-    is_read_from(file, net) and route.may_be_sent(path.hops, net.ceiling)
-  }
-}
 
 spec fn is_read_from(file: cli.File, net: Network) -> Bool {
   any io.read_text(name, _) returned text {
@@ -103,17 +101,17 @@ fn load_history(file: Path, network_file: cli.File) -> List<Text> {
   history.load(file)
 }
 
-fn print_path(path: Accepted, format: transmit.Format) {
+fn print_path(path: Accepted, format: transmit.Format, net: Network) {
   claim io.write_stdout called
 
-  line = format.write(path)
+  line = format.write(path, net)
   io.write_stdout("{line}\n") catch e { fail Failure.write_failed("the path wasn't printed: {e}") }
 }
 
 // Returns whether there was a path to print.
 fn run(options: Options) -> Bool {
   // What's printed is within the ceiling of the network that was loaded.
-  claim before print_path(printed, _) {
+  claim before print_path(printed, _, _) {
     any load_network(_) returned loaded { route.hops_consumed(printed.hops) <= loaded.ceiling }
   }
 
@@ -126,7 +124,7 @@ fn run(options: Options) -> Bool {
 
   // A format that could change the path is refused before any entry is read.
   claim before dialog.build_path(start, _) {
-    transmit.is_safe(options.format, options.separator, start.net.aliases)
+    transmit.is_safe(options.format, options.separator, start.net)
   }
 
   // The path is saved in the history that it could have been recalled from.
@@ -138,12 +136,12 @@ fn run(options: Options) -> Bool {
   }
 
   // A finished path is never dropped.
-  claim after dialog.build_path(_, _) returned some(path) { print_path(path, _) called }
+  claim after dialog.build_path(_, _) returned some(path) { print_path(path, _, _) called }
   claim if succeeds and result { io.write_stdout returned _ and history.save returned _ }
 
   net = load_network(options.network)
   format = transmit.Format { template: options.format, separator: options.separator }
-  format.check(net.aliases) catch invalid { fail Failure.read_failed(invalid.message) }
+  format.check(net) catch invalid { fail Failure.read_failed(invalid.message) }
   place = history_place(options) catch e { fail Failure.read_failed("{e}") }
   earlier = load_history(place.file, options.network) catch io.Error(e) {
     fail Failure.read_failed(e.unquoted())
@@ -155,10 +153,8 @@ fn run(options: Options) -> Bool {
   }
 
   path = finished else return false
-  proof transmit.safe_format_keeps_path(
-    path.hops, options.format, options.separator, draft.net.aliases,
-  )
-  print_path(path, format)
+  proof transmit.safe_format_keeps_path(path.hops, options.format, options.separator, draft.net)
+  print_path(path, format, draft.net)
   history.save(place, path) catch e {
     fail Failure.write_failed("the path wasn't saved: {e.unquoted()}")
   }

@@ -297,9 +297,9 @@ test "a format that would lose the hops, or run them together, is refused" with 
 }
 
 // The input stays open and empty, so the refusal has to come before any entry is read.
-fn expect_refusal(options: Str, message: Str) {
+fn expect_refusal(options: Str, message: Str, net: [u8] = example_network) {
   with_tool(() => {
-    write_file("net", example_network)
+    write_file("net", net)
     process = start_command("net --history past {options}")
     expect process.wait_for_exit(1m) == 2
     expect process.stderr() == "relay-path: {message}\n"
@@ -350,6 +350,91 @@ test "a format may have callsigns, and words that only resemble an alias" with s
     expect outcome.exit_code == 0 and outcome.stdout == "N0CALL-9>APRS,HILLTOP via PATH-2:AREAS\n"
     expect read_file("past") == "HILLTOP PATH-2\n"
   })
+}
+
+const homeless_network = """
+  ceiling 12
+  alias AREA
+  alias WIDE2
+  station K1ABC-7
+  station HILLTOP
+  station W2XYZ
+  station G0FAR
+
+  """
+
+const home_network: Text = homeless_network + """
+  home n0call
+  repeater HILLTOP WIDE2
+  repeater W2XYZ
+  hears HILLTOP N0CALL
+  hears W2XYZ HILLTOP
+  hears G0FAR W2XYZ
+
+  """
+
+fn expect_line(net: Str, options: Str, input: Str, line: Str) {
+  with_tool(() => {
+    write_file("net", net)
+    outcome = run_command("net --history past {options}", input: input)
+    expect outcome.exit_code == 0 and outcome.stdout == "{line}\n"
+  })
+}
+
+test "home's callsign is printed in capitals, wherever the format asks for it" with scenarios {
+  expect_line(
+    home_network,
+    `--format '{home}-9>APRS,{path} DE {home}'`,
+    "hilltop wide2-2\n",
+    "N0CALL-9>APRS,HILLTOP,WIDE2-2 DE N0CALL",
+  )
+}
+
+test "other braces, and placeholders in the separator, are printed as they stand" with scenarios {
+  expect_line(
+    home_network,
+    `--format '{HOME} {Hops} {to} {home}: {path}' --separator ' {hops}{home} '`,
+    "hilltop w2xyz\n",
+    `{HOME} {Hops} {to} N0CALL: HILLTOP {hops}{home} W2XYZ`,
+  )
+}
+
+test "what's printed as it stands needs no home" with scenarios {
+  expect_line(
+    homeless_network,
+    `--format '{HOME} {path}' --separator '{home}'`,
+    "hilltop w2xyz\n",
+    `{HOME} HILLTOP{home}W2XYZ`,
+  )
+}
+
+test "a format that asks for home is refused if there's none" with scenarios {
+  expect_refusal(
+    "--format '{each(`{home}>APRS,{path}`, `{path} {home}`, `{home}{path}{path}`)}'",
+    `--format: {home} needs a home line in the network file`,
+    homeless_network,
+  )
+}
+
+test "a placeholder that would run into a hop is refused" with scenarios {
+  placeholder = `{home}`
+  expect_refusal(
+    each("--format '\{path}{placeholder}'", "--format '{placeholder}\{path}'"),
+    `--format: can't have a letter, a digit or a dash next to {path}`,
+    home_network,
+  )
+}
+
+test "a format that home would make into an alias is refused" with scenarios {
+  expect_refusal(
+    each(`--format '{home}2-2,{path}'`, `--format '{path},{home}2'`),
+    "--format: can't name the alias WIDE2",
+    "{homeless_network}home wide",
+  )
+}
+
+test "a placeholder's own name isn't taken for an alias" with scenarios {
+  expect_line("{home_network}alias HOME", `--format '{home} {path}'`, "home-2", "N0CALL HOME-2")
 }
 
 // None of these spells a station of the path, so any that's in the line came from the path.

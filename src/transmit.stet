@@ -1,10 +1,12 @@
 // The operator's transmit format.
 import ./hop { Hop }
+import ./network { Network }
 import ./route { Accepted }
 
-const placeholder = "\{path}"
+const path_placeholder = "\{path}"
+const home_placeholder = "\{home}"
 
-pub type Template = Text where it.contains(placeholder), "needs \{path} where the hops go"
+pub type Template = Text where it.contains(path_placeholder), "needs \{path} where the hops go"
 pub type Separator = Text where not it.is_empty(), "can't be empty"
 
 pub data Format { template: Template, separator: Separator }
@@ -12,9 +14,16 @@ pub data Format { template: Template, separator: Separator }
 // Why a format or a separator can't be used.
 pub data Invalid { message: Text }
 
-// The template, with all the hops in order wherever it says {path}.
-pub spec fn line_for(hops: [Hop], template: [u8], separator: [u8]) -> [u8] {
-  template.replace("\{path}", hops.map(each_hop => hop.spelling(each_hop)).join(separator))
+// The template, with all the hops in order where it says {path}, and the rest of it filled in.
+pub spec fn line_for(hops: [Hop], template: [u8], separator: [u8], net: Network) -> [u8] {
+  (before, some(after)) = template.cut_bytes("\{path}") else return template
+  with_home(before, net)
+    + hops.map(each_hop => hop.spelling(each_hop)).join(separator)
+    + with_home(after, net)
+}
+
+spec fn with_home(text: [u8], net: Network) -> [u8] {
+  if net.coverage is some(area) { text.replace("\{home}", area.home) } else { text }
 }
 
 // The whole runs of letters, digits and dashes, each of which a radio reads as one name or hop.
@@ -44,44 +53,69 @@ pub spec fn reads_as(
   hops: [Hop],
   template: [u8],
   separator: [u8],
-  aliases: [Text],
+  net: Network,
 ) -> Bool {
-  (before, some(after)) = template.cut_bytes("\{path}") else return false
+  (left, some(right)) = template.cut_bytes("\{path}") else return false
+  before = with_home(left, net)
+  after = with_home(right, net)
   items(line) == items(before) + path_items(hops, separator) + items(after)
-    and not names_an_alias(before, aliases)
-    and not names_an_alias(separator, aliases)
-    and not names_an_alias(after, aliases)
+    and not names_an_alias(before, net.aliases)
+    and not names_an_alias(separator, net.aliases)
+    and not names_an_alias(after, net.aliases)
 }
 
 spec fn opens_item(text: [u8]) -> Bool { text.size > 0 and is_in_item(text[0]) }
 spec fn closes_item(text: [u8]) -> Bool { text.size > 0 and is_in_item(text[text.size - 1]) }
 
-// There's one {path}, no letter, digit or dash would touch a hop, and no word is an alias.
-pub spec fn is_safe(template: [u8], separator: [u8], aliases: [Text]) -> Bool {
+// There's one {path}, and a home if the template asks for it. Once it's filled in, no letter, digit
+// or dash would touch a hop, and no word is an alias.
+pub spec fn is_safe(template: [u8], separator: [u8], net: Network) -> Bool {
   (before, some(after)) = template.cut_bytes("\{path}") else return false
   not after.contains("\{path}")
-    and not (closes_item(before) or opens_item(after))
+    and (net.coverage is not none or not template.contains("\{home}"))
     and not (opens_item(separator) or closes_item(separator))
+    and not names_an_alias(separator, net.aliases)
+    and may_surround_path(with_home(before, net), with_home(after, net), net.aliases)
+}
+
+spec fn may_surround_path(before: [u8], after: [u8], aliases: [Text]) -> Bool {
+  not (closes_item(before) or opens_item(after))
     and not names_an_alias(before, aliases)
-    and not names_an_alias(separator, aliases)
     and not names_an_alias(after, aliases)
 }
 
-// Refuses a format that could change the path, whatever its hops turn out to be.
-pub fn Format.check(self, aliases: [Text]) {
-  claim succeeds == is_safe(@template, @separator, aliases)
-
+// What comes before and after {path}.
+fn Format.sides(self) -> (Str, Str) {
   (before, some(after)) =
-    @template.bytes.cut_bytes(placeholder) else panic("a Template has a \{path}")
-  if after.contains(placeholder) {
+    @template.cut_text(path_placeholder) else panic("a Template has a \{path}")
+  (before, after)
+}
+
+fn fill_home(text: Str, net: Network) -> Text {
+  area = net.coverage else return text
+  text.replace(home_placeholder, area.home)
+}
+
+// Refuses a format that could change the path, whatever its hops turn out to be.
+pub fn Format.check(self, net: Network) {
+  claim succeeds == is_safe(@template, @separator, net)
+
+  if net.coverage is none and @template.contains(home_placeholder) {
+    fail Invalid { message: "--format: \{home} needs a home line in the network file" }
+  }
+
+  (left, right) = @sides()
+  if right.contains(path_placeholder) {
     fail Invalid { message: "--format: can't have \{path} more than once" }
   }
 
   // An alias is reported even if it also touches a hop, since moving it away wouldn't help.
-  refuse_aliases("--format", before, aliases)
-  refuse_aliases("--format", after, aliases)
-  refuse_aliases("--separator", @separator, aliases)
-  if would_join_hop(before.last()) or would_join_hop(after.first()) {
+  before = fill_home(left, net)
+  after = fill_home(right, net)
+  refuse_aliases("--format", before, net.aliases)
+  refuse_aliases("--format", after, net.aliases)
+  refuse_aliases("--separator", @separator, net.aliases)
+  if would_join_hop(before.bytes.last()) or would_join_hop(after.bytes.first()) {
     fail Invalid { message: "--format: can't have a letter, a digit or a dash next to \{path}" }
   }
 
@@ -105,24 +139,26 @@ fn would_join_hop(neighbor: u8?) -> Bool {
   neighbor is some(byte) and (byte.is_letter() or byte.is_digit() or byte == '-')
 }
 
-pub fn Format.write(self, path: Accepted) -> Text {
-  claim result == line_for(path.hops, @template, @separator)
+pub fn Format.write(self, path: Accepted, net: Network) -> Text {
+  claim result == line_for(path.hops, @template, @separator, net)
 
   // No format can leave the path out.
   claim result.contains(path.hops.map(each_hop => hop.spelling(each_hop)).join(@separator))
 
-  @template.replace(placeholder, path.hops.map(each_hop => each_hop.text()).join(@separator))
+  (left, right) = @sides()
+  hops = path.hops.map(each_hop => each_hop.text()).join(@separator)
+  fill_home(left, net) + hops + fill_home(right, net)
 }
 
 // What `check` asks of a format is enough for any path.
-pub proof fn safe_format_keeps_path(hops: [Hop], template: [u8], separator: [u8], aliases: [Text]) {
-  require separator.size > 0, is_safe(template, separator, aliases)
-  claim reads_as(line_for(hops, template, separator), hops, template, separator, aliases)
+pub proof fn safe_format_keeps_path(hops: [Hop], template: [u8], separator: [u8], net: Network) {
+  require separator.size > 0, is_safe(template, separator, net)
+  claim reads_as(line_for(hops, template, separator, net), hops, template, separator, net)
 
-  (before, some(after)) = template.cut_bytes("\{path}") else return
+  (left, some(right)) = template.cut_bytes("\{path}") else return
+  before = with_home(left, net)
+  after = with_home(right, net)
   path = hops.map(each_hop => hop.spelling(each_hop)).join(separator)
-  prove after.replace("\{path}", path) == after
-  prove line_for(hops, template, separator) == before + path + after
   hops_stay_apart(hops, separator)
 
   // Neither side of the template runs into the path.
