@@ -14,7 +14,8 @@ import ./transmit
 // Builds a relay path hop by hop, and prints it.
 data Options {
   network: cli.File,  // the file of the hop ceiling, honored aliases and heard stations
-  // the line to print, with {path} where the hops go and {home} for your callsign
+  // the line to print, with {path} where the hops go, {home} for your callsign, {hops} for the
+  // total
   format: transmit.Template = "\{path}",
   separator: transmit.Separator = ",",  // what goes between the hops
   // where earlier paths are kept, in place of ~/.local/state/relay-path/history

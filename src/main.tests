@@ -390,6 +390,64 @@ test "home's callsign is printed in capitals, wherever the format asks for it" w
   )
 }
 
+test "the hop total is printed, for a path that's typed and for one that's recalled"
+    with scenarios {
+  with_tool(() => {
+    write_file("net", home_network)
+    typed = run_command(
+      `net --history past --format '{home}>APRS,{path} ({hops} hops)'`,
+      input: "hilltop wide2-2\n",
+    )
+    expect typed.exit_code == 0 and typed.stdout == "N0CALL>APRS,HILLTOP,WIDE2-2 (3 hops)\n"
+    expect read_file("past") == "HILLTOP WIDE2-2\n"
+
+    recalled =
+      run_command(`net --history past --format '{path} = {hops}'`, input: "/recall 1\nw2xyz\n")
+    expect recalled.exit_code == 0 and recalled.stdout == "HILLTOP,WIDE2-2,W2XYZ = 4\n"
+  })
+}
+
+test "the total needs no home, and is in plain digits" with scenarios {
+  expect_line(
+    homeless_network,
+    `--format 'TTL{hops} VIA {path}' --separator ' '`,
+    "k1abc-7 area wide2-9 area-0\n",
+    "TTL11 VIA K1ABC-7 AREA WIDE2-9 AREA-0",
+  )
+  expect_line(homeless_network, `--format '{path} ({hops} hops)'`, "area-0\n", "AREA-0 (0 hops)")
+
+  most = "{Int.max_value()}"
+  expect_line(
+    "ceiling {most}\nalias AREA",
+    `--format '{hops} {path}'`,
+    "area-{most}",
+    "{most} AREA-{most}",
+  )
+}
+
+test "the total is that of the finished path, after a route and an undo" with scenarios {
+  expect_line(
+    home_network,
+    `--format '{hops}: {home}-9 VIA {path} DE {home} [{hops}]'`,
+    "area-7\n/route g0far\narea-3\n/undo\n",
+    "2: N0CALL-9 VIA HILLTOP,W2XYZ DE N0CALL [2]",
+  )
+}
+
+test "a format with home and the total still needs its path" with scenarios {
+  with_tool(() => {
+    write_file("net", home_network)
+    outcome = run_command(`net --history past --format '{home} {hops}'`, input: "hilltop\n")
+    expect outcome.exit_code == 2 and outcome.stdout == "" and outcome.stderr.contains(`{path}`)
+  })
+}
+
+test "the help mentions each placeholder" with scenarios {
+  with_tool(() => {
+    expect run_command("--help").stdout.contains(each(`{path}`, `{home}`, `{hops}`))
+  })
+}
+
 test "other braces, and placeholders in the separator, are printed as they stand" with scenarios {
   expect_line(
     home_network,
@@ -417,7 +475,7 @@ test "a format that asks for home is refused if there's none" with scenarios {
 }
 
 test "a placeholder that would run into a hop is refused" with scenarios {
-  placeholder = `{home}`
+  placeholder = each(`{home}`, `{hops}`)
   expect_refusal(
     each("--format '\{path}{placeholder}'", "--format '{placeholder}\{path}'"),
     `--format: can't have a letter, a digit or a dash next to {path}`,
@@ -433,8 +491,47 @@ test "a format that home would make into an alias is refused" with scenarios {
   )
 }
 
+test "a format that some total would make into an alias is refused" with scenarios {
+  (format, alias, total) = each(
+    (`WIDE{hops}-2,{path}`, "WIDE2", 2),
+    (`{path},wide{hops}`, "WIDE2", 2),
+    (`{path} {hops}`, "12", 12),
+    (`{path} Z1{hops}0`, "Z1110", 11),
+    (`{path} {hops}X{hops}`, "7X7", 7),
+    (`{home}{hops} {path}`, "N0CALL3", 3),
+  )
+  expect_refusal(
+    "--format '{format}'",
+    "--format: can't name the alias {alias}, as it would when \{hops} is {total}",
+    "{home_network}alias {alias}",
+  )
+}
+
+test "even the highest total can't make an alias" with scenarios {
+  most = Int.max_value()
+  expect_refusal(
+    `--format 'Z{hops} {path}'`,
+    "--format: can't name the alias Z{most}, as it would when \{hops} is {most}",
+    "ceiling {most}\nalias Z{most}",
+  )
+}
+
+test "a format is taken if no total within the ceiling makes it an alias" with scenarios {
+  expect_line(
+    "{homeless_network}alias {each("Z13Z13", "Z02Z02", "Z1Z2", "Z")}",
+    `--format 'Z{hops}Z{hops} {path}'`,
+    "area-2",
+    "Z2Z2 AREA-2",
+  )
+}
+
 test "a placeholder's own name isn't taken for an alias" with scenarios {
-  expect_line("{home_network}alias HOME", `--format '{home} {path}'`, "home-2", "N0CALL HOME-2")
+  expect_line(
+    "{home_network}alias HOME\nalias HOPS",
+    `--format '{home} {path} {hops}'`,
+    "home-2",
+    "N0CALL HOME-2 2",
+  )
 }
 
 // None of these spells a station of the path, so any that's in the line came from the path.

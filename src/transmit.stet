@@ -5,6 +5,9 @@ import ./route { Accepted }
 
 const path_placeholder = "\{path}"
 const home_placeholder = "\{home}"
+const hops_placeholder = "\{hops}"
+
+const max_total_digits = 19  // A total is within the ceiling, which is an Int.
 
 pub type Template = Text where it.contains(path_placeholder), "needs \{path} where the hops go"
 pub type Separator = Text where not it.is_empty(), "can't be empty"
@@ -17,9 +20,18 @@ pub data Invalid { message: Text }
 // The template, with all the hops in order where it says {path}, and the rest of it filled in.
 pub spec fn line_for(hops: [Hop], template: [u8], separator: [u8], net: Network) -> [u8] {
   (before, some(after)) = template.cut_bytes("\{path}") else return template
-  with_home(before, net)
+  total = route.hops_consumed(hops)
+  filled(before, net, total)
     + hops.map(each_hop => hop.spelling(each_hop)).join(separator)
-    + with_home(after, net)
+    + filled(after, net, total)
+}
+
+spec fn filled(text: [u8], net: Network, total: Int) -> [u8] {
+  with_total(with_home(text, net), total)
+}
+
+spec fn with_total(text: [u8], total: Int) -> [u8] {
+  text.replace("\{hops}", signed_decimal(total))
 }
 
 spec fn with_home(text: [u8], net: Network) -> [u8] {
@@ -56,8 +68,8 @@ pub spec fn reads_as(
   net: Network,
 ) -> Bool {
   (left, some(right)) = template.cut_bytes("\{path}") else return false
-  before = with_home(left, net)
-  after = with_home(right, net)
+  before = filled(left, net, route.hops_consumed(hops))
+  after = filled(right, net, route.hops_consumed(hops))
   items(line) == items(before) + path_items(hops, separator) + items(after)
     and not names_an_alias(before, net.aliases)
     and not names_an_alias(separator, net.aliases)
@@ -67,15 +79,17 @@ pub spec fn reads_as(
 spec fn opens_item(text: [u8]) -> Bool { text.size > 0 and is_in_item(text[0]) }
 spec fn closes_item(text: [u8]) -> Bool { text.size > 0 and is_in_item(text[text.size - 1]) }
 
-// There's one {path}, and a home if the template asks for it. Once it's filled in, no letter, digit
-// or dash would touch a hop, and no word is an alias.
+// There's one {path}, and a home if the template asks for it. Whatever total is filled in, no
+// letter, digit or dash would touch a hop, and no word is an alias.
 pub spec fn is_safe(template: [u8], separator: [u8], net: Network) -> Bool {
   (before, some(after)) = template.cut_bytes("\{path}") else return false
   not after.contains("\{path}")
     and (net.coverage is not none or not template.contains("\{home}"))
     and not (opens_item(separator) or closes_item(separator))
     and not names_an_alias(separator, net.aliases)
-    and may_surround_path(with_home(before, net), with_home(after, net), net.aliases)
+    and every total in 0..=net.ceiling {
+      may_surround_path(filled(before, net, total), filled(after, net, total), net.aliases)
+    }
 }
 
 spec fn may_surround_path(before: [u8], after: [u8], aliases: [Text]) -> Bool {
@@ -96,6 +110,8 @@ fn fill_home(text: Str, net: Network) -> Text {
   text.replace(home_placeholder, area.home)
 }
 
+fn fill_total(text: Str, total: i128) -> Text { text.replace(hops_placeholder, "{total}") }
+
 // Refuses a format that could change the path, whatever its hops turn out to be.
 pub fn Format.check(self, net: Network) {
   claim succeeds == is_safe(@template, @separator, net)
@@ -109,11 +125,15 @@ pub fn Format.check(self, net: Network) {
     fail Invalid { message: "--format: can't have \{path} more than once" }
   }
 
+  // Any total touches a hop if this one does.
+  before = fill_total(fill_home(left, net), 0)
+  after = fill_total(fill_home(right, net), 0)
+
   // An alias is reported even if it also touches a hop, since moving it away wouldn't help.
-  before = fill_home(left, net)
-  after = fill_home(right, net)
   refuse_aliases("--format", before, net.aliases)
   refuse_aliases("--format", after, net.aliases)
+  refuse_aliases_from_totals(fill_home(left, net), net)
+  refuse_aliases_from_totals(fill_home(right, net), net)
   refuse_aliases("--separator", @separator, net.aliases)
   if would_join_hop(before.bytes.last()) or would_join_hop(after.bytes.first()) {
     fail Invalid { message: "--format: can't have a letter, a digit or a dash next to \{path}" }
@@ -127,13 +147,49 @@ pub fn Format.check(self, net: Network) {
 fn refuse_aliases(option: Str, text: [u8], aliases: [Text]) {
   claim fails == names_an_alias(text, aliases)
 
-  words = Set.of(text.upper_ascii().split_where(byte => not (byte.is_letter() or byte.is_digit())))
+  words = Set.of(text.upper_ascii().split_where(is_between_words))
   for alias in aliases {
     if words.has(alias.bytes) {
       fail Invalid { message: "{option}: can't name the alias {alias}" }
     }
   }
 }
+
+// WIDE{hops} would spell WIDE2 for a path of two hops. The ceiling may be too high to try every
+// total, but a total can only help to spell an alias that has its digits.
+fn refuse_aliases_from_totals(text: Str, net: Network) {
+  if not text.contains(hops_placeholder) { return }
+
+  aliases = Set.of(net.aliases.map(alias => copy alias.bytes))
+  for total in numbers_in(net.aliases, net.ceiling) {
+    for word in fill_total(text, total).bytes.upper_ascii().split_where(is_between_words) {
+      if aliases.has(word) {
+        fail Invalid {
+          message: "--format: can't name the alias {word.utf8_lossy()}, "
+            + "as it would when \{hops} is {total}",
+        }
+      }
+    }
+  }
+}
+
+// Each number up to the ceiling whose digits are somewhere in a name. WIDE12 has 1, 12 and 2.
+fn numbers_in(names: [Text], ceiling: Int) -> Set<Int> {
+  var numbers = Set<Int>()
+  for name in names {
+    for start in 0..name.size {
+      for end in start..min(name.size, start + max_total_digits) {
+        if name.bytes[start..end + 1].parse_digits(10) is some(number) and number <= ceiling {
+          numbers.add(number)
+        }
+      }
+    }
+  }
+
+  numbers
+}
+
+fn is_between_words(byte: u8) -> Bool { not (byte.is_letter() or byte.is_digit()) }
 
 fn would_join_hop(neighbor: u8?) -> Bool {
   neighbor is some(byte) and (byte.is_letter() or byte.is_digit() or byte == '-')
@@ -147,17 +203,19 @@ pub fn Format.write(self, path: Accepted, net: Network) -> Text {
 
   (left, right) = @sides()
   hops = path.hops.map(each_hop => each_hop.text()).join(@separator)
-  fill_home(left, net) + hops + fill_home(right, net)
+  total = route.total(path.hops)
+  fill_total(fill_home(left, net), total) + hops + fill_total(fill_home(right, net), total)
 }
 
-// What `check` asks of a format is enough for any path.
+// What `check` asks of a format is enough for any path within the ceiling.
 pub proof fn safe_format_keeps_path(hops: [Hop], template: [u8], separator: [u8], net: Network) {
   require separator.size > 0, is_safe(template, separator, net)
+  require route.hops_consumed(hops) <= net.ceiling
   claim reads_as(line_for(hops, template, separator, net), hops, template, separator, net)
 
   (left, some(right)) = template.cut_bytes("\{path}") else return
-  before = with_home(left, net)
-  after = with_home(right, net)
+  before = filled(left, net, route.hops_consumed(hops))
+  after = filled(right, net, route.hops_consumed(hops))
   path = hops.map(each_hop => hop.spelling(each_hop)).join(separator)
   hops_stay_apart(hops, separator)
 
