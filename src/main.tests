@@ -7,7 +7,7 @@ import server/scenarios {
   run_command, start_command, write_file,
 }
 import ./home_model { World }
-import ./model { Model, Run, Runs }
+import ./model { Model, Run, Runs, Setup }
 
 const network_file = """
   ceiling 5
@@ -568,17 +568,89 @@ test "whatever the format, a printed line reads back as the path" (
   after: Pieces,
   between: Pieces,
 ) with scenarios {
+  setup = Setup { ceiling: 5, aliases: ["AREA", "RELAY"], home: none }
   format = spelled(before + [:placeholder] + after)
   separator = if between.is_empty() { "," } else { spelled(between) }
   with_tool(() => {
     outcome =
       run_command("net '--format={format}' '--separator={separator}'", input: "area-3 w2xyz relay")
-    if model.allows_format(format, separator) {
+    if setup.allows_format(format, separator) {
       expect outcome.exit_code == 0
       expect hops_in(outcome.stdout) == ["AREA-3", "W2XYZ", "RELAY"]
     } else {
       expect outcome.exit_code == 2 and outcome.stdout == ""
     }
+  })
+}
+
+// Together, these may spell an alias of the network below, or something like a placeholder.
+const format_parts: List<Text> = [
+  `{home}`,
+  `{hops}`,
+  `{hops}`,
+  "z",
+  "1",
+  "0",
+  "-",
+  " ",
+  "é",
+  `{`,
+  `}`,
+  `{Hops}`,
+]
+
+fn draw_parts(edit rng: random.Rng, parts: [Text]) -> Text {
+  List.filled_by(rng.below(4), _ => rng.choice(parts) else panic("it isn't empty")).join("")
+}
+
+test "formats with home and the total are refused or printed as the model says" (
+  ceiling: model.Ceiling,
+  seed: u64,
+) with scenarios {
+  var rng = random.new(seed)
+  setup = Setup {
+    ceiling,
+    aliases: ["AREA"] + List.filled_by(3, _ => {
+      "{draw_parts(edit rng, ["Z", "1", "K1H"])}{rng.below(14)}{draw_parts(edit rng, ["", "0"])}"
+    }),
+    home: if rng.below(4) > 0 { "K1H" } else { none },
+  }
+
+  with_tool(() => {
+    write_file("net", setup.network_file())
+    for _ in 0..16 {
+      gap = if rng.below(4) > 0 { " " } else { "" }
+      format =
+        [draw_parts(edit rng, format_parts), `{path}`, draw_parts(edit rng, format_parts)].join(gap)
+      total = rng.below(ceiling + 1)
+      outcome = run_command("net '--format={format}'", input: "area-{total}")
+      if setup.allows_format(format, ",") {
+        expect outcome.exit_code == 0
+        expect outcome.stdout
+          == model.filled(format, "AREA-{total}", setup.home else "", total) + "\n"
+      } else {
+        expect outcome.exit_code == 2 and outcome.stdout == ""
+      }
+    }
+  })
+}
+
+test "the printed total is the last review's, and the format changes nothing else" (run: Run)
+    with scenarios {
+  input = run.entries.map(entry => "{run.line(entry)}\n").join("")
+  with_tool(() => {
+    write_file("net", run.network_file() + "home n0call")
+    for name in ["plain", "formatted"] { write_file(name, Model {}.history_file()) }
+    var expected = run_command("net --history plain", input: input)
+    if expected.exit_code == 0 {
+      row = expected.stderr.lines().last_where(line => line.starts_with("  Hops:"))
+        else panic("a path is reviewed")
+      expected.stdout = "{row.words().list()[1]} N0CALL {expected.stdout}"
+    }
+
+    expect run_command(`net --history formatted --format '{hops} {home} {path}'`, input: input)
+      == expected
+    expect read_file("formatted") == read_file("plain")
   })
 }
 
@@ -621,6 +693,19 @@ test "at a terminal, a path is printed only once it's confirmed" with scenarios 
     expect app.wait_for_exit(1s) is none
     expect_ending(app, "y\r", 0, "W2XYZ,AREA-2\n")
     expect read_file(default_history) == "W2XYZ AREA-2\n"
+  })
+}
+
+test "at a terminal, the question has only the hops, and a no leaves no stale total"
+    with scenarios {
+  with_tool(() => {
+    write_file("net", home_network)
+    app = start_at_terminal(`net --history past --format '{home}>{path} {hops}'`)
+    press(app, "hilltop\r\r", "Save and use HILLTOP? [y/n]")
+    press(app, "n\r", "hop>")
+    press(app, "wide2-2\r\r", "Save and use HILLTOP WIDE2-2? [y/n]")
+    expect_ending(app, "y\r", 0, "N0CALL>HILLTOP,WIDE2-2 3\n")
+    expect read_file("past") == "HILLTOP WIDE2-2\n"
   })
 }
 

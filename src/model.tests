@@ -146,19 +146,49 @@ fn listed(words: [Word]) -> Text {
   if words.is_empty() { "none" } else { joined(words, " ") }
 }
 
-// Whether the options are taken on a network whose aliases are AREA and RELAY.
-pub fn allows_format(format: Str, separator: Str) -> Bool {
-  if format.count(`{path}`) != 1 { return false }
-
-  // A star stands for each hop.
-  line = format.replace(`{path}`, "*{separator}*").upper_ascii()
-  var words = ""
-  for at, byte in line.bytes {
-    is_in_word = byte is 'A'..='Z' | '0'..='9'
-    is_by_hop = line.get(at - 1) == '*' or line.get(at + 1) == '*'
-    if is_by_hop and (is_in_word or byte == '-') { return false }
-    words.push_char(if is_in_word { Char(byte) } else { ' ' })
+// The format, read once from left to right, with each placeholder filled in.
+pub fn filled(format: Str, path: Str, home: Str, total: Int) -> Text {
+  values: List<(Text, Text)> = [(`{path}`, path), (`{home}`, home), (`{hops}`, "{total}")]
+  var line = List<u8>(), at = 0
+  while at < format.size {
+    if values.first_where(pair => format.bytes[at..].starts_with(pair.0)) is some((name, value)) {
+      line.extend(value)
+      at += name.size
+    } else {
+      line.push(format[at])
+      at += 1
+    }
   }
 
-  not words.words().any(word => word is "AREA" | "RELAY")
+  line.utf8_lossy()
+}
+
+// What a network file says that bears on a format.
+pub data Setup { ceiling: Ceiling, aliases: List<Text>, home: Text? }
+
+pub fn Setup.network_file(self) -> Text {
+  var lines = @aliases.map(alias => "alias {alias}") + ["ceiling {@ceiling}"]
+  if @home is some(home) { lines.push("home {home}") }
+  lines.join("\n").lower_ascii()
+}
+
+// Whether the options are taken. It tries every total.
+pub fn Setup.allows_format(self, format: Str, separator: Str) -> Bool {
+  if format.count(`{path}`) != 1 or @home is none and format.contains(`{home}`) { return false }
+
+  for total in 0..=@ceiling {
+    // A star stands for each hop.
+    line = filled(format, "*{separator}*", @home else "", total).upper_ascii()
+    var words = ""
+    for at, byte in line.bytes {
+      is_in_word = byte is 'A'..='Z' | '0'..='9'
+      is_by_hop = line.get(at - 1) == '*' or line.get(at + 1) == '*'
+      if is_by_hop and (is_in_word or byte == '-') { return false }
+      words.push_char(if is_in_word { Char(byte) } else { ' ' })
+    }
+
+    if words.words().any(word => @aliases.has(word)) { return false }
+  }
+
+  true
 }
