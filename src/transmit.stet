@@ -1,4 +1,6 @@
 // The operator's transmit format.
+part transmit_proofs
+
 import ./hop { Hop }
 import ./network { Network }
 import ./route { Accepted }
@@ -7,7 +9,7 @@ const path_placeholder = "\{path}"
 const home_placeholder = "\{home}"
 const hops_placeholder = "\{hops}"
 
-const max_total_digits = 19  // A total is within the ceiling, which is an Int.
+const max_total_size = 20  // A total is within the ceiling, and no Int is longer when it's written.
 
 pub type Template = Text where it.contains(path_placeholder), "needs \{path} where the hops go"
 pub type Separator = Text where not it.is_empty(), "can't be empty"
@@ -46,9 +48,16 @@ spec fn items(text: [u8]) -> [[u8]] {
 spec fn is_in_item(byte: u8) -> Bool { is_in_word(byte) or byte == '-' }
 spec fn is_in_word(byte: u8) -> Bool { byte is 'A'..='Z' | 'a'..='z' | '0'..='9' }
 
+spec fn words_of(text: [u8]) -> [[u8]] {
+  hop.capitals(text).split_where(byte => not is_in_word(byte))
+}
+
 spec fn names_an_alias(text: [u8], aliases: [Text]) -> Bool {
-  words = hop.capitals(text).split_where(byte => not is_in_word(byte))
-  any alias in aliases { words.has(alias) }
+  any alias in aliases { words_of(text).has(alias) }
+}
+
+spec fn may_name_an_alias(text: [u8], net: Network) -> Bool {
+  any total in 0..=net.ceiling { names_an_alias(with_total(text, total), net.aliases) }
 }
 
 // The items of each hop in turn, with the separator's between them.
@@ -128,6 +137,13 @@ pub fn Format.check(self, net: Network) {
   // Any total touches a hop if this one does.
   before = fill_total(fill_home(left, net), 0)
   after = fill_total(fill_home(right, net), 0)
+  prove every total in 0..=net.ceiling {
+    closes_item(filled(left, net, total)) == closes_item(before)
+      and opens_item(filled(right, net, total)) == opens_item(after)
+  } by {
+    edges_ignore_total(with_home(left, net), total)
+    edges_ignore_total(with_home(right, net), total)
+  }
 
   // An alias is reported even if it also touches a hop, since moving it away wouldn't help.
   refuse_aliases("--format", before, net.aliases)
@@ -158,31 +174,81 @@ fn refuse_aliases(option: Str, text: [u8], aliases: [Text]) {
 // WIDE{hops} would spell WIDE2 for a path of two hops. The ceiling may be too high to try every
 // total, but a total can only help to spell an alias that has its digits.
 fn refuse_aliases_from_totals(text: Str, net: Network) {
+  proved require not names_an_alias(with_total(text, 0), net.aliases)
+  claim fails == may_name_an_alias(text, net)
+
   if not text.contains(hops_placeholder) { return }
 
   aliases = Set.of(net.aliases.map(alias => copy alias.bytes))
-  for total in numbers_in(net.aliases, net.ceiling) {
-    for word in fill_total(text, total).bytes.upper_ascii().split_where(is_between_words) {
-      if aliases.has(word) {
-        fail Invalid {
-          message: "--format: can't name the alias {word.utf8_lossy()}, "
-            + "as it would when \{hops} is {total}",
-        }
+  totals = numbers_in(net.aliases, net.ceiling).keys()
+  for at, total in totals {
+    invariant every done in totals[..at] { not names_an_alias(with_total(text, done), net.aliases) }
+
+    words = fill_total(text, total).bytes.upper_ascii().split_where(is_between_words)
+    prove words == words_of(with_total(text, total))
+    if words.first_where(word => aliases.has(word)) is some(alias) {
+      prove names_an_alias(with_total(text, total), net.aliases)
+      fail Invalid {
+        message: "--format: can't name the alias {alias.utf8_lossy()}, "
+          + "as it would when \{hops} is {total}",
       }
     }
+  }
+
+  prove every total in 0..=net.ceiling {
+    not names_an_alias(with_total(text, total), net.aliases)
+  } by {
+    new_alias_has_total(text, total, net.aliases)
   }
 }
 
 // Each number up to the ceiling whose digits are somewhere in a name. WIDE12 has 1, 12 and 2.
 fn numbers_in(names: [Text], ceiling: Int) -> Set<Int> {
+  claim every number in result { 0 <= number <= ceiling }
+  claim every number in 0..=ceiling {
+    if has_digits_of(names, number) { result.has(number) }
+  }
+
   var numbers = Set<Int>()
-  for name in names {
+  for at, name in names {
+    invariant every number in numbers { 0 <= number <= ceiling }
+    invariant every number in 0..=ceiling {
+      if has_digits_of(names[..at], number) { numbers.has(number) }
+    }
+
     for start in 0..name.size {
-      for end in start..min(name.size, start + max_total_digits) {
-        if name.bytes[start..end + 1].parse_digits(10) is some(number) and number <= ceiling {
-          numbers.add(number)
+      invariant every number in numbers { 0 <= number <= ceiling }
+      invariant every number in 0..=ceiling {
+        if has_digits_of(names[..at], number)
+            or any done in 0..start { appears_at(name, signed_decimal(number), done) } {
+          numbers.has(number)
         }
       }
+
+      numbers.extend(leading_numbers(name.bytes[start..], ceiling))
+    }
+  }
+
+  numbers
+}
+
+fn leading_numbers(text: [u8], ceiling: Int) -> List<Int> {
+  claim every number in result { 0 <= number <= ceiling }
+  claim every number in 0..=ceiling {
+    if text.starts_with(signed_decimal(number)) { result.has(number) }
+  }
+
+  var numbers = List<Int>()
+  for last in 0..min(text.size, max_total_size) {
+    invariant every number in numbers { 0 <= number <= ceiling }
+    invariant every number in 0..=ceiling {
+      if text.starts_with(signed_decimal(number)) and signed_decimal(number).size <= last {
+        numbers.has(number)
+      }
+    }
+
+    if text[..last + 1].parse_digits(10) is some(number) and number <= ceiling {
+      numbers.push(number)
     }
   }
 
@@ -205,6 +271,44 @@ pub fn Format.write(self, path: Accepted, net: Network) -> Text {
   hops = path.hops.map(each_hop => each_hop.text()).join(@separator)
   total = route.total(path.hops)
   fill_total(fill_home(left, net), total) + hops + fill_total(fill_home(right, net), total)
+}
+
+// A format without {home} or {hops} is checked as it's written, and only its {path} is replaced.
+pub proof fn plain_format_stands(hops: [Hop], template: [u8], separator: [u8], net: Network) {
+  require not template.contains("\{home}"), not template.contains("\{hops}")
+  claim if template.cut_bytes("\{path}") is (before, some(after)) {
+    is_safe(template, separator, net)
+      == (not after.contains("\{path}")
+        and not (opens_item(separator) or closes_item(separator))
+        and not names_an_alias(separator, net.aliases)
+        and may_surround_path(before, after, net.aliases))
+  }
+
+  spec path = hops.map(each_hop => hop.spelling(each_hop)).join(separator)
+  claim if is_safe(template, separator, net) {
+    line_for(hops, template, separator, net) == template.replace("\{path}", path)
+  }
+
+  (before, some(after)) = template.cut_bytes("\{path}") else return
+  prove template == before + "\{path}" + after
+  lacks_in_parts(before, "\{path}", after, "\{home}")
+  lacks_in_parts(before, "\{path}", after, "\{hops}")
+  prove every total: Int {
+    filled(before, net, total) == before and filled(after, net, total) == after
+  }
+
+  prove filled(before, net, 0) == before
+  prove if not after.contains("\{path}") { after.replace("\{path}", path) == after }
+}
+
+proof fn lacks_in_parts(left: [u8], middle: [u8], right: [u8], part: [u8]) {
+  require not (left + middle + right).contains(part)
+  claim left.find_bytes(part) is none and right.find_bytes(part) is none
+
+  if left.find_bytes(part) is some(at) { prove appears_at(left + middle + right, part, at) }
+  if right.find_bytes(part) is some(at) {
+    prove appears_at(left + middle + right, part, left.size + middle.size + at)
+  }
 }
 
 // What `check` asks of a format is enough for any path within the ceiling.
@@ -260,17 +364,6 @@ proof fn items_stay_apart(left: [u8], right: [u8]) {
 proof fn items_split_at(left: [u8], gap: u8, right: [u8]) {
   require not is_in_item(gap)
   claim items(left + [gap] + right) == items(left) + items(right)
-  decreases left.size
 
-  whole = left + [gap] + right
-  if left.find_where(byte => not is_in_item(byte)) is some(end) {
-    find_at(whole, byte => not is_in_item(byte), end)
-    prove whole[..end] == left[..end]
-    prove whole[end + 1..] == left[end + 1..] + [gap] + right
-    items_split_at(left[end + 1..], gap, right)
-  } else {
-    find_at(whole, byte => not is_in_item(byte), left.size)
-    prove whole[..left.size] == left
-    prove whole[left.size + 1..] == right
-  }
+  parts_split_at(left, gap, right, byte => not is_in_item(byte))
 }

@@ -1,0 +1,117 @@
+// Why a format can be checked for every total without trying them all.
+part of transmit
+
+spec fn has_digits_of(names: [Text], number: Int) -> Bool {
+  any name in names { name.bytes.contains(signed_decimal(number)) }
+}
+
+spec fn is_digits(text: [u8]) -> Bool {
+  text.size > 0 and every byte in text { '0' <= byte <= '9' }
+}
+
+// Every total begins and ends with a digit, so they all touch the same hops.
+proof fn edges_ignore_total(text: [u8], total: Int) {
+  require total >= 0
+  claim opens_item(with_total(text, total)) == opens_item(with_total(text, 0))
+  claim closes_item(with_total(text, total)) == closes_item(with_total(text, 0))
+  claim (with_total(text, total).size == 0) == (text.size == 0)
+  claim (with_total(text, 0).size == 0) == (text.size == 0)
+  decreases text.size
+
+  prove is_digits(signed_decimal(total))
+
+  at = text.find_bytes("\{hops}") else return
+  edges_ignore_total(text[at + 6..], total)
+}
+
+// An alias that's named with one total, and not with 0, has that total's digits.
+proof fn new_alias_has_total(text: [u8], total: Int, aliases: [Text]) {
+  require total >= 0, not names_an_alias(with_total(text, 0), aliases)
+  claim if names_an_alias(with_total(text, total), aliases) { has_digits_of(aliases, total) }
+
+  prove every alias in aliases {
+    if words_of(with_total(text, total)).has(alias) { alias.bytes.contains(signed_decimal(total)) }
+  } by {
+    word_survives_total([], text, total, alias)
+  }
+}
+
+// `start` is the part that has been filled in already.
+proof fn word_survives_total(start: [u8], text: [u8], total: Int, word: [u8]) {
+  require total >= 0
+  claim if words_of(start + with_total(text, total)).has(word) {
+    word.contains(signed_decimal(total)) or words_of(start + with_total(text, 0)).has(word)
+  }
+
+  decreases text.size
+
+  at = text.find_bytes("\{hops}") else return
+  left = start + text[..at]
+  rest = text[at + 6..]
+  digits = signed_decimal(total)
+  zero = signed_decimal(0)
+  prove is_digits(digits)
+  prove start + with_total(text, total) == left + digits + with_total(rest, total)
+  prove start + with_total(text, 0) == left + zero + with_total(rest, 0)
+  word_survives_swap(left, digits, zero, with_total(rest, total), word)
+  word_survives_total(left + zero, rest, total, word)
+}
+
+// Digits are all in one word, so putting something else in their place leaves the other words.
+proof fn word_survives_swap(left: [u8], digits: [u8], other: [u8], right: [u8], word: [u8]) {
+  require is_digits(digits)
+  claim if words_of(left + digits + right).has(word) {
+    word.contains(digits) or words_of(left + other + right).has(word)
+  }
+
+  decreases left.size + right.size
+
+  if left.find_where(byte => not is_in_word(byte)) is some(at) {
+    rest = left[at + 1..]
+    prove left + digits + right == left[..at] + [left[at]] + (rest + digits + right)
+    prove left + other + right == left[..at] + [left[at]] + (rest + other + right)
+    words_split_at(left[..at], left[at], rest + digits + right)
+    words_split_at(left[..at], left[at], rest + other + right)
+    word_survives_swap(rest, digits, other, right, word)
+  } else if right.find_where(byte => not is_in_word(byte)) is some(at) {
+    rest = right[..at]
+    prove left + digits + right == left + digits + rest + [right[at]] + right[at + 1..]
+    prove left + other + right == left + other + rest + [right[at]] + right[at + 1..]
+    words_split_at(left + digits + rest, right[at], right[at + 1..])
+    words_split_at(left + other + rest, right[at], right[at + 1..])
+    word_survives_swap(left, digits, other, rest, word)
+  } else {
+    whole = hop.capitals(left + digits + right)
+    prove every byte in whole { is_in_word(byte) }
+    prove words_of(left + digits + right) == [whole]
+    prove appears_at(whole, digits, left.size)
+  }
+}
+
+proof fn words_split_at(left: [u8], gap: u8, right: [u8]) {
+  require not is_in_word(gap)
+  claim words_of(left + [gap] + right) == words_of(left) + words_of(right)
+
+  prove hop.capitals(left + [gap] + right) == hop.capitals(left) + [gap] + hop.capitals(right)
+
+  parts_split_at(hop.capitals(left), gap, hop.capitals(right), byte => not is_in_word(byte))
+}
+
+proof fn parts_split_at(left: [u8], gap: u8, right: [u8], is_gap: fn(u8) -> Bool) {
+  require is_gap(gap)
+  claim (left + [gap] + right).split_where(is_gap)
+    == left.split_where(is_gap) + right.split_where(is_gap)
+  decreases left.size
+
+  whole = left + [gap] + right
+  if left.find_where(is_gap) is some(end) {
+    find_at(whole, is_gap, end)
+    prove whole[..end] == left[..end]
+    prove whole[end + 1..] == left[end + 1..] + [gap] + right
+    parts_split_at(left[end + 1..], gap, right, is_gap)
+  } else {
+    find_at(whole, is_gap, left.size)
+    prove whole[..left.size] == left
+    prove whole[left.size + 1..] == right
+  }
+}
