@@ -134,7 +134,7 @@ pub fn Format.check(self, net: Network) {
     fail Invalid { message: "--format: can't have \{path} more than once" }
   }
 
-  // Any total touches a hop if this one does.
+  // A total is all digits, so it touches a hop just when 0 would.
   before = fill_total(fill_home(left, net), 0)
   after = fill_total(fill_home(right, net), 0)
   prove every total in 0..=net.ceiling {
@@ -217,7 +217,6 @@ fn numbers_in(names: [Text], ceiling: Int) -> Set<Int> {
     }
 
     for start in 0..name.size {
-      invariant every number in numbers { 0 <= number <= ceiling }
       invariant every number in 0..=ceiling {
         if has_digits_of(names[..at], number)
             or any done in 0..start { appears_at(name, signed_decimal(number), done) } {
@@ -240,13 +239,6 @@ fn leading_numbers(text: [u8], ceiling: Int) -> List<Int> {
 
   var numbers = List<Int>()
   for last in 0..min(text.size, max_total_size) {
-    invariant every number in numbers { 0 <= number <= ceiling }
-    invariant every number in 0..=ceiling {
-      if text.starts_with(signed_decimal(number)) and signed_decimal(number).size <= last {
-        numbers.has(number)
-      }
-    }
-
     if text[..last + 1].parse_digits(10) is some(number) and number <= ceiling {
       numbers.push(number)
     }
@@ -290,25 +282,18 @@ pub proof fn plain_format_stands(hops: [Hop], template: [u8], separator: [u8], n
   }
 
   (before, some(after)) = template.cut_bytes("\{path}") else return
-  prove template == before + "\{path}" + after
   lacks_in_parts(before, "\{path}", after, "\{home}")
   lacks_in_parts(before, "\{path}", after, "\{hops}")
   prove every total: Int {
     filled(before, net, total) == before and filled(after, net, total) == after
   }
 
-  prove filled(before, net, 0) == before
   prove if not after.contains("\{path}") { after.replace("\{path}", path) == after }
 }
 
 proof fn lacks_in_parts(left: [u8], middle: [u8], right: [u8], part: [u8]) {
   require not (left + middle + right).contains(part)
   claim left.find_bytes(part) is none and right.find_bytes(part) is none
-
-  if left.find_bytes(part) is some(at) { prove appears_at(left + middle + right, part, at) }
-  if right.find_bytes(part) is some(at) {
-    prove appears_at(left + middle + right, part, left.size + middle.size + at)
-  }
 }
 
 // What `check` asks of a format is enough for any path within the ceiling.
@@ -348,14 +333,10 @@ proof fn items_stay_apart(left: [u8], right: [u8]) {
 
   if left.size == 0 or right.size == 0 { return }
   if closes_item(left) {
-    prove left + right == left + [right[0]] + right[1..]
-    prove right == [] + [right[0]] + right[1..]
     items_split_at(left, right[0], right[1..])
     items_split_at([], right[0], right[1..])
   } else {
     last = left.size - 1
-    prove left + right == left[..last] + [left[last]] + right
-    prove left == left[..last] + [left[last]] + []
     items_split_at(left[..last], left[last], right)
     items_split_at(left[..last], left[last], [])
   }

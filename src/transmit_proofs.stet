@@ -18,8 +18,6 @@ proof fn edges_ignore_total(text: [u8], total: Int) {
   claim (with_total(text, 0).size == 0) == (text.size == 0)
   decreases text.size
 
-  prove is_digits(signed_decimal(total))
-
   at = text.find_bytes("\{hops}") else return
   edges_ignore_total(text[at + 6..], total)
 }
@@ -50,9 +48,7 @@ proof fn word_survives_total(start: [u8], text: [u8], total: Int, word: [u8]) {
   rest = text[at + 6..]
   digits = signed_decimal(total)
   zero = signed_decimal(0)
-  prove is_digits(digits)
   prove start + with_total(text, total) == left + digits + with_total(rest, total)
-  prove start + with_total(text, 0) == left + zero + with_total(rest, 0)
   word_survives_swap(left, digits, zero, with_total(rest, total), word)
   word_survives_total(left + zero, rest, total, word)
 }
@@ -68,22 +64,16 @@ proof fn word_survives_swap(left: [u8], digits: [u8], other: [u8], right: [u8], 
 
   if left.find_where(byte => not is_in_word(byte)) is some(at) {
     rest = left[at + 1..]
-    prove left + digits + right == left[..at] + [left[at]] + (rest + digits + right)
-    prove left + other + right == left[..at] + [left[at]] + (rest + other + right)
     words_split_at(left[..at], left[at], rest + digits + right)
     words_split_at(left[..at], left[at], rest + other + right)
     word_survives_swap(rest, digits, other, right, word)
   } else if right.find_where(byte => not is_in_word(byte)) is some(at) {
     rest = right[..at]
-    prove left + digits + right == left + digits + rest + [right[at]] + right[at + 1..]
-    prove left + other + right == left + other + rest + [right[at]] + right[at + 1..]
     words_split_at(left + digits + rest, right[at], right[at + 1..])
     words_split_at(left + other + rest, right[at], right[at + 1..])
     word_survives_swap(left, digits, other, rest, word)
   } else {
     whole = hop.capitals(left + digits + right)
-    prove every byte in whole { is_in_word(byte) }
-    prove words_of(left + digits + right) == [whole]
     prove appears_at(whole, digits, left.size)
   }
 }
@@ -91,8 +81,6 @@ proof fn word_survives_swap(left: [u8], digits: [u8], other: [u8], right: [u8], 
 proof fn words_split_at(left: [u8], gap: u8, right: [u8]) {
   require not is_in_word(gap)
   claim words_of(left + [gap] + right) == words_of(left) + words_of(right)
-
-  prove hop.capitals(left + [gap] + right) == hop.capitals(left) + [gap] + hop.capitals(right)
 
   parts_split_at(hop.capitals(left), gap, hop.capitals(right), byte => not is_in_word(byte))
 }
@@ -106,12 +94,6 @@ proof fn parts_split_at(left: [u8], gap: u8, right: [u8], is_gap: fn(u8) -> Bool
   whole = left + [gap] + right
   if left.find_where(is_gap) is some(end) {
     find_at(whole, is_gap, end)
-    prove whole[..end] == left[..end]
-    prove whole[end + 1..] == left[end + 1..] + [gap] + right
     parts_split_at(left[end + 1..], gap, right, is_gap)
-  } else {
-    find_at(whole, is_gap, left.size)
-    prove whole[..left.size] == left
-    prove whole[left.size + 1..] == right
   }
 }
