@@ -457,6 +457,15 @@ test "other braces, and placeholders in the separator, are printed as they stand
   )
 }
 
+test "filling in one placeholder never makes another" with scenarios {
+  expect_line(
+    "{homeless_network}home hops",
+    `--format '{{home}} {{hops}} {{path}}'`,
+    "hilltop",
+    `{HOPS} {1} {HILLTOP}`,
+  )
+}
+
 test "what's printed as it stands needs no home" with scenarios {
   expect_line(
     homeless_network,

@@ -20,3 +20,10 @@ words=$(seq -s ' ' -f 'N%.0fA' 15000)
 { echo K1AB; yes '' | head -n 1000000; echo AREA-2; } > path
 "$PROGRAM" net --history history --format "$words {path}" < path > out 2> err
 [ "$(cat out)" = "$words K1AB,AREA-2" ]
+
+# The same format with both placeholders, where 5,000 aliases each have a total's digits, and the
+# ceiling is too high to try every total.
+{ echo 'ceiling 9223372036854775807'; echo 'home k0a'; seq -f 'alias WIDE%.0f' 5000; } > net
+echo WIDE1-3 > path
+"$PROGRAM" net --history history --format "$words {home} TTL{hops} {path}" < path > out 2> err
+[ "$(cat out)" = "$words K0A TTL3 WIDE1-3" ]
