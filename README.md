@@ -43,12 +43,30 @@ say [who hears whom](#where-a-message-really-goes).
 | `/quit`, Ctrl-C, Ctrl-D | Leaves without a path |
 
 `--format` is the line to print, with `{path}` where the hops go, and `--separator` goes between
-them. So that they can't change the path, they're refused before any entry is read if:
+them. The format may also have these, any number of times, and even in a word such as `TTL{hops}`:
+
+| Placeholder | What's printed |
+|-|-|
+| `{home}` | The callsign on the network file's [`home` line](#where-a-message-really-goes), in capitals |
+| `{hops}` | The path's hop total, as the Hops row counts it |
+
+    $ echo 'hilltop wide2-2' | tmp/main coverage.example --format '{home}>APRS,{path} ({hops} hops)' 2>/dev/null
+    N0CALL>APRS,HILLTOP,WIDE2-2 (3 hops)
+
+They're written in lower case. Anything else in braces is printed as it stands, and so is all of the
+separator.
+
+The format and separator are refused before any entry is read if they can't be filled in, or could
+change the path:
+- The format has `{home}`, and the network file has no `home` line.
 - The format has `{path}` more than once.
 - An ASCII letter, a digit or a dash would touch a hop, by being next to `{path}` or at either end of
   the separator.
 - A word of the separator, or of the format outside `{path}`, is one of the network's aliases, in any
   case. A word is a whole run of ASCII letters and digits, so `AREA-7` is refused and `AREAS` isn't.
+
+The last two go by what would be printed, for every total from 0 to the ceiling. So `{path}{hops}` is
+refused, and so is `WIDE{hops}` if `WIDE2` is an alias and the ceiling is 2 or more.
 
 Callsigns are allowed there, since your own and the addressee's belong in the format, but **they
 aren't counted or checked**. A station that you write in the format or separator isn't in the hop
@@ -154,11 +172,15 @@ replacing a file, and they don't say that the program never panics.
 - At a terminal, the question names that path, and it's used only if the question returns yes.
 - That path is then written to standard output, once, with all its hops in order in your format. No
   other path is.
+- On each side of the hops, `{home}` is replaced by the network file's home, and then `{hops}` by the
+  same total that the Hops row gives for that path.
 - Read back as runs of letters, digits and dashes, that line has each hop once and in order, with
-  nothing joined to it. The rest is just the format's and separator's own words, and none of those is
-  an alias in the network file. They may be callsigns, which the proofs don't count.
-- The check of the format and separator refuses them in just the three cases above, and the dialog
+  nothing joined to it. The rest is just the words of the separator and the filled-in format, and
+  none of those is an alias in the network file. They may be callsigns, which the proofs don't count.
+- The check of the format and separator refuses them in just the four cases above, and the dialog
   starts only once they've passed it.
+- A format with neither `{home}` nor `{hops}` is checked as it's written, and only its `{path}` is
+  replaced.
 
 **What's saved**
 - Only that path is saved, and only after it's printed. Nothing else changes the disk.
@@ -173,6 +195,7 @@ other tests cover:
 - That a good network file is accepted, and a bad one is refused.
 - Reading keys and lines, which answers mean yes, completion, Up, `/find` and `/history`.
 - The Not heard and Stops at rows, the messages for mistakes and refused formats, and the exit codes.
+- That filling in one placeholder never makes another.
 - That completion offers an alias only with a count that the prompt takes.
 - That a message on an accepted path, relayed one hop at a time, meets every named station, so long
   as someone relays each hop.
