@@ -135,6 +135,10 @@ The proofs run from the network file's text and the lines that you enter to the 
 printed and saved. They rely on Stet's own libraries, as for splitting text and for reading and
 replacing a file, and they don't say that the program never panics.
 
+The hop total, the ceiling and UNREACHABLE cover only the path that you enter. If your format or
+separator has a callsign, or an alias that the network file doesn't list, it's printed without being
+counted or checked, and `{hops}` leaves it out.
+
 **Hops and the network file**
 - A hop that's parsed is written back as the same text. The prompt puts it in capitals first.
 - The prompt takes a hop exactly when it's well formed, and is an honored alias, a heard station or
@@ -149,44 +153,44 @@ replacing a file, and they don't say that the program never panics.
   there. One that's refused leaves the path as it was.
 - `/undo` removes the last hop, `/clear` removes them all, and `/recall N` replaces them with the
   hops of the Nth newest path in the history, as it was at the start.
-- `/route` replaces them with named stations. That path would be accepted and gets the message to
-  the station, and no path with fewer hops does, even with aliases. Of those with as many named
-  stations that do, it's the first in ASCII order.
-- `/route` is refused in just the cases above. No other command changes the hops.
+- `/route` replaces them with a path of named stations that would be accepted and gets the message to
+  the station. No path with fewer hops gets there, even with aliases. Among equally short paths of
+  named stations, it takes the first in ASCII order.
+- `/route` is refused in just [the cases above](#where-a-message-really-goes).
+- No other command changes the hops.
 - Each line that's read is entered once, as it was read, except that a pipe's blank lines never are.
 - In a pipe, only `/done` or the end of the input finishes the path, and a mistake means no path.
 - Each entry starts from the path that the one before it left, even after you answer no.
 
 **What you're shown**
 - Each of those changes is followed by a review of the path as it now is.
-- Its Hops row has one for each named station plus each alias's count, or one if it has no count.
-  It says OVER THE CEILING exactly when that's so.
+- Its Hops row counts one for each named station, plus each alias's count. An alias with no count
+  adds one. The row says OVER THE CEILING exactly when that's so.
 - Its UNREACHABLE row lists just the named stations after an alias with a count of 0, and is left
   out if there are none. Without a home, the Reaches row lists the others.
-- With a home, the Reaches and Relayed by rows list just the stations that the rules above give, in
-  that order. Dies at is there exactly when those rules say, with the right hop and step.
+- With a home, the Reaches, Relayed by and Dies at rows are just as
+  [described above](#where-a-message-really-goes).
 
 **What's printed**
 - Finishing accepts the path, unchanged, exactly when it has a hop, is within the ceiling and has no
   unreachable station.
-- At a terminal, the question names that path, and it's used only if the question returns yes.
+- At a terminal, the question names that path, and it's used only if you answer yes.
 - That path is then written to standard output, once, with all its hops in order in your format. No
   other path is.
-- On each side of the hops, `{home}` is replaced by the network file's home, and then `{hops}` by the
-  same total that the Hops row gives for that path.
-- Read back as runs of letters, digits and dashes, that line has each hop once and in order, with
-  nothing joined to it. The rest is just the words of the separator and the filled-in format, and
-  none of those is an alias in the network file. They may be callsigns, which the proofs don't count.
-- The check of the format and separator refuses them in just the four cases above, and the dialog
-  starts only once they've passed it.
+- In the format, `{home}` becomes the network file's home, and `{hops}` becomes the total that the
+  Hops row gives for that path.
+- Each of your hops is printed once, with no ASCII letter, digit or dash touching it. The line's other
+  words come from the format and separator, and none of them is an alias in the network file.
+- A format that has `{path}`, with a separator that isn't empty, is refused in just
+  [the four cases above](#running-it), and before any entry is read.
 - A format with neither `{home}` nor `{hops}` is checked as it's written, and only its `{path}` is
   replaced.
 
 **What's saved**
 - Only that path is saved, and only after it's printed. Nothing else changes the disk.
 - It's saved once, in the history that was read at the start.
-- The text that replaces the history has the lines that the file had at the time of saving, in their
-  order, and then the new path. A line that's the same as the new path isn't repeated.
+- Saving keeps the lines that the history has at that moment, in their order, and puts the new path
+  last. If that line was already there, it moves to the end.
 
 ## What's only tested
 Whole runs are compared with a plain model of the spec (src/model.tests), through a pipe and at a
@@ -195,6 +199,7 @@ other tests cover:
 - That a good network file is accepted, and a bad one is refused.
 - Reading keys and lines, which answers mean yes, completion, Up, `/find` and `/history`.
 - The Not heard and Stops at rows, the messages for mistakes and refused formats, and the exit codes.
+- That a format without `{path}`, or an empty separator, is refused.
 - That filling in one placeholder never makes another.
 - That completion offers an alias only with a count that the prompt takes.
 - That a message on an accepted path, relayed one hop at a time, meets every named station, so long
