@@ -34,3 +34,45 @@ is 7.
 4. **`WIDE{hops}` is refused even for a path of three hops,** since two would spell the alias WIDE2.
    This is the open question in NOTES.md. Nothing wrong is printed, but the ticket lets `{hops}` be
    part of a word.
+
+## 2027-01-07, a second look
+One small bug found. The four questions above still stand.
+
+### Bug
+1. **Bytes of the format or separator that aren't UTF-8 are printed as other bytes, with exit code 0
+   and no warning.** They could come from a Latin-1 terminal or script, or be a radio's framing byte.
+
+       echo 'hilltop w2xyz' | tmp/main network.example --separator "$(printf '\267')" | od -An -tx1
+
+   - The right answer has the one byte `b7` between the hops, since README.md says that all of the
+     separator is printed as it stands. Refusing the option with exit code 2 would also be fair.
+   - The program printed `f4 8f ba b7` there, a private-use character that nobody gave it.
+   - The format does the same. `--format "$(printf '\300{path}\300')"` prints `f4 8f bb 80` for each
+     `c0`, and a Latin-1 `Grüße via {path}` loses its ü and ß that way. The hops themselves are right,
+     and so is a separator in UTF-8.
+
+### What I tried, on the built program
+- Options: values that start with a dash, come twice, or have control characters or aren't UTF-8,
+  and file names that aren't UTF-8.
+- A real terminal: whole runs typed ahead, even before the start, signals and a hang-up at the
+  question, resizing down to one column, Tab's menu among aliases that share a prefix, and 200 runs of
+  random keys.
+- The history: as a device, a named pipe, a dangling link, and the run's own input or output, in a
+  linked folder, with escape codes or commands in it, at a file size limit, and in 200 runs that were
+  sent SIGKILL at random moments. No earlier path was lost.
+- Pipes: slow and non-blocking, two runs on one input, malformed commands, and a network file that
+  changed during the run.
+- Size: 1,500 stations that all hear each other, and a star and a chain of 100,000 repeaters, each in
+  under a second. 50,000 aliases took 4 seconds.
+
+### For the owner to decide
+1. **A path that's recalled on another network can be undercounted.** The house and car files share
+   the default history. Save `ss1n-3` with `ceiling 3` and `alias SS1N`. With a file that has only
+   `ceiling 3`, `/recall 1` and `w2xyz` then print `SS1N-3,W2XYZ`, and `{hops}` is 2. The alias looks
+   like a callsign, so the only sign is the Not heard row. Should each network have its own history?
+2. **With bare CR line ends, a comment hides the rest of the network file.**
+   `ceiling 3 # most\rhome N0CALL\rstation W2XYZ\r` is accepted as just a ceiling. `w2xyz` then shows
+   `Reaches: W2XYZ`, where the same file with LF shows that it dies at hop 1. Without the comment, such
+   a file is refused. Should a bare CR always be?
+3. **`--history /dev/null` prints the path, but exits with 3,** so a script has no way to keep no
+   history. Should it have one?
