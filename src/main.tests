@@ -270,6 +270,30 @@ test "a repeater for an alias that isn't listed refuses the file" with scenarios
   })
 }
 
+test "a network file with a line after a bare carriage return is refused" with scenarios {
+  (net, number) = each(
+    ("ceiling 3 # most\ralias SS1N\r", 1),
+    ("ceiling 3\r\nstation W2XYZ\r\n# aliases\ralias SS1N\r\n", 3),
+  )
+  with_tool(() => {
+    write_file("net", net)
+    expect run_command("net --history past", input: "ss1n-7\n") == CommandResult {
+      exit_code: 2,
+      stderr: "relay-path: net: line {number}: "
+        + "there's text after a carriage return, so end each line with LF or CRLF\n",
+    }
+  })
+}
+
+test "a carriage return may come among the blanks at the end of a line" with scenarios {
+  expect_line(
+    "ceiling 3 # most\r\nalias SS1N # state\r \r\nstation W2XYZ\r",
+    `--format '{path} ({hops})'`,
+    "ss1n-2 w2xyz\n",
+    "SS1N-2,W2XYZ (3)",
+  )
+}
+
 test "a path that can't be printed is an error" with scenarios {
   with_tool(() => {
     process = start_command("net")
