@@ -29,6 +29,13 @@ type Listing {
 // A line's words, in capitals and without its comment.
 spec fn fields(line: [u8]) -> [[u8]] { hop.capitals(line.cut('#').0).word_list() }
 
+// An editor may show a CR as the end of a line. Read that way, this line says just the same: all
+// its words come first, and the lines after them are empty.
+spec fn hides_no_line(line: [u8]) -> Bool {
+  (first, some(later)) = line.cut('\r') else return true
+  fields(first) == fields(line) and later.word_list().size == 0
+}
+
 spec fn lists(lines: [Str], keyword: [u8], value: [u8]) -> Bool {
   any line in lines { fields(line) == [keyword, value] }
 }
@@ -67,9 +74,10 @@ spec fn describes_coverage(lines: [Str], area: Coverage) -> Bool {
 }
 
 // The network has the file's ceiling, and just the aliases, stations, home and coverage that the
-// file lists.
+// file lists, whether or not a CR is taken to end a line.
 pub spec fn describes(lines: [Str], net: Network) -> Bool {
-  sets_ceiling(lines, net.ceiling)
+  (every line in lines { hides_no_line(line) })
+    and sets_ceiling(lines, net.ceiling)
     and (every name: Text { net.aliases.has(name) == lists(lines, "ALIAS", name) })
     and (every callsign: Text { net.heard.has(callsign) == lists(lines, "STATION", callsign) })
     and (every home: Text {
@@ -85,6 +93,7 @@ fn invalid_line(number: Int, message: Str) -> Invalid {
 }
 
 fn Listing.add_line(edit self, number: Int, line: Str) {
+  claim if succeeds { hides_no_line(line) }
   claim if succeeds {
     if fields(line) is ["CEILING", digits] {
       old @ceiling is none
@@ -239,6 +248,7 @@ pub fn parse(text: Str) -> Network {
   var listing = Listing {}
   lines = text.lines()
   for index, line in lines {
+    invariant every done in lines[..index] { hides_no_line(done) }
     invariant if listing.ceiling is some(ceiling) {
       sets_ceiling(lines[..index], ceiling)
     } else {

@@ -32,6 +32,36 @@ test "a bad line is reported by its number" {
     == "line 2: AREA is listed as both a station and an alias"
 }
 
+// What may follow a line's words. Some of these leave text after a CR, and so spoil the line.
+table Tail        | text: Str        | is_good: Bool {
+  nothing         | ""               | true
+  comment         | " # most"        | true
+  crlf            | "\r"             | true
+  blanks          | " # most\r \t\r" | true
+  page_break      | "\u{c}\r\r"      | true
+  late_comment    | "\r# most"       | false
+  late_page_break | "\r\u{c}"        | false
+  late_wide_space | " #\r\u{a0}"     | false
+  late_line       | "\ralias Z"      | false
+  hidden_line     | " #\r \ralias Z" | false
+}
+
+test "however its lines end, a file is read whole or refused at the first that's spoiled" {
+  lines = ["ceiling 3", "", "alias SS1N"]
+  tails = lines.map(_ => each(Tail.all))
+  text = List.filled_by(lines.size, at => lines[at] + tails[at].text).join("\n") + each("", "\n")
+  if tails.find_where(tail => not tail.is_good) is some(at) {
+    expect problem(text).starts_with("line {at + 1}: there's text after a carriage return")
+  } else {
+    expect parse(text) == parse(lines.join("\n"))
+  }
+}
+
+test "a carriage return can't come before a line's words, or between them" {
+  expect problem("alias AREA\n" + each("\rceiling 7", "ceiling\r7", "ceiling 7\ralias AREA"))
+    .starts_with("line 2: there's text after a carriage return")
+}
+
 test "a name that isn't listed has to look like a callsign" {
   network = parse("ceiling 7\nalias AREA\nstation HILLTOP")
   expect network.parse_hop("AREA-3") == :alias("AREA", 3)
