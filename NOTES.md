@@ -26,6 +26,7 @@
     or whether it's accepted.
 12. The number printed for `{hops}` is always the total that the path's last review showed me.
 13. A format with neither `{home}` nor `{hops}` is checked and printed as if they didn't exist.
+14. A comment in an accepted network file never hides a later line.
 
 ## Other rules
 - An alias has run out when its count is 0, so a station may follow `AREA-2` but not `AREA-0`. An
@@ -41,6 +42,8 @@
   to an alias.
 - A name can't be both an alias and a station or home. Case doesn't matter, and nor do repeated
   lines, except that a second `ceiling` or `home` is refused even if it's the same.
+- Only LF and CR count as line ends for rule 14. A form feed, or a Unicode line separator, is part
+  of the comment that it's in.
 - A `home` line doesn't list home as heard. Without a `station` line it isn't completed, and in a
   path it's treated like any other name that isn't listed.
 - A `repeater` line may name home, which still never relays. A station may be said to hear itself.

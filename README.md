@@ -31,6 +31,9 @@ The network file has one `ceiling NUMBER` line, and any number of `alias NAME` a
 `station CALLSIGN` lines. `#` starts a comment. See [network.example](network.example). It may also
 say [who hears whom](#where-a-message-really-goes).
 
+Its lines end with LF or CRLF. A line is refused if a carriage return, even in a comment, has
+anything but spaces, tabs and carriage returns after it. Lines are numbered by their line feeds.
+
 | At the prompt | What it does |
 |-|-|
 | Hops, split by spaces or commas | Adds them to the end of the path, in capitals |
@@ -145,6 +148,8 @@ counted or checked, and `{hops}` leaves it out.
   shaped like a callsign. It's an alias exactly when its name is among the network's aliases.
 - If the network file is accepted, the ceiling, aliases, stations, home and repeaters, and who hears
   whom, are just those written in it.
+- No comment in an accepted file hides a later line, even if you take a carriage return for the end
+  of a line.
 - The ceiling, aliases and stations come only from their own lines. So `home`, `hears` and
   `repeater` never change a path's hop total, its UNREACHABLE row, or whether it's accepted.
 

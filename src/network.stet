@@ -92,6 +92,10 @@ fn invalid_line(number: Int, message: Str) -> Invalid {
   Invalid { message: "line {number}: {message}" }
 }
 
+fn has_text_after_cr(line: Str) -> Bool {
+  line.cut('\r').1 is some(rest) and rest.bytes.any(byte => byte is not ' ' | '\t' | '\r')
+}
+
 fn Listing.add_line(edit self, number: Int, line: Str) {
   claim if succeeds { hides_no_line(line) }
   claim if succeeds {
@@ -122,6 +126,14 @@ fn Listing.add_line(edit self, number: Int, line: Str) {
     }
   }
 
+  if has_text_after_cr(line) {
+    fail invalid_line(
+      number,
+      "there's text after a carriage return, so end each line with LF or CRLF",
+    )
+  }
+
+  proof blank_end_hides_nothing(line)
   content = line.cut('#').0.upper_ascii()
   prove content == hop.capitals(line.cut('#').0)
   match content.words().list() {
@@ -308,4 +320,36 @@ pub fn Network.parse_hop(self, text: Str) -> Hop {
   }
 
   parsed
+}
+
+spec fn is_spaces(text: [u8]) -> Bool {
+  every byte in text { byte.is_space() }
+}
+
+proof fn blank_end_hides_nothing(line: [u8]) {
+  require if line.cut('\r').1 is some(rest) { is_spaces(rest) }
+  claim hides_no_line(line)
+
+  at = line.find('\r') else return
+  if line[..at].has('#') {
+    prove line[..at].cut('#').0 == line.cut('#').0
+  } else {
+    prove line[..at].cut('#').0 == line[..at] and line.cut('#').0 == line
+    prove hop.capitals(line) == hop.capitals(line[..at]) + line[at..]
+    spaces_add_no_word(hop.capitals(line[..at]), line[at..])
+  }
+}
+
+proof fn spaces_add_no_word(text: [u8], spaces: [u8]) {
+  require is_spaces(spaces)
+  claim (text + spaces).word_list() == text.word_list()
+  decreases text.size
+
+  start = text.word_start(0)
+  if start == text.size { return }
+  end = text.word_end(start + 1)
+  prove (text + spaces).word_start(0) == start
+  prove (text + spaces).word_end(start + 1) == end
+  prove (text + spaces)[end..] == text[end..] + spaces
+  spaces_add_no_word(text[end..], spaces)
 }
