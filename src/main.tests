@@ -883,6 +883,35 @@ test "the network file is never used as the history" with scenarios {
   })
 }
 
+const car_network = "# The car.\nstation K9CAR\n  Ceiling 2 # most\nalias WIDE2\n"
+
+test "another network file is refused as the history, and still works" with scenarios {
+  (options, name) = each(("--history car", "car"), ("", default_history))
+  with_tool(() => {
+    write_file("net", example_network)
+    write_file(name, car_network)
+
+    // The input stays open and empty, so the refusal has to come before any entry is read.
+    process = start_command("net {options}")
+    expect process.wait_for_exit(1m) == 2 and process.stdout() == ""
+    expect process.stderr()
+      == "relay-path: {name}: it looks like a network file, since it has a ceiling line\n"
+    expect read_file(name) == car_network
+
+    outcome = run_command("{name} --history past", input: "k9car wide2-1\n")
+    expect outcome.exit_code == 0 and outcome.stdout == "K9CAR,WIDE2-1\n"
+  })
+}
+
+test "a history may have paths through a station named CEILING" with scenarios {
+  with_tool(() => {
+    write_file("net", concat([example_network, "station CEILING\n"]))
+    write_file("past", "CEILING\nCEILING AREA-2\nHILLTOP\n")
+    outcome = run_command("net --history past", input: "/recall 2\nw2xyz\n")
+    expect outcome.exit_code == 0 and outcome.stdout == "CEILING,AREA-2,W2XYZ\n"
+  })
+}
+
 test "a path that can't be saved is still printed, but that's an error" with scenarios {
   with_tool(() => {
     outcome = run_command("net --history nowhere/past", input: "RELAY")
@@ -974,6 +1003,16 @@ test "a history that's damaged during a run is left alone" with scenarios {
     write_file("past", [0xff, '\n'])
     expect_ending(app, "y\r", 3, "RELAY\n")
     expect scenarios.read_file_bytes("past") == [0xff, '\n']
+  })
+}
+
+test "a history that becomes a network file during a run is left alone" with scenarios {
+  with_tool(() => {
+    app = start_confirming("net --history past", "RELAY")
+    write_file("past", car_network)
+    expect_ending(app, "y\r", 3, "RELAY\n")
+    expect app.terminal_output().contains("wasn't saved: past: it looks like a network file")
+    expect read_file("past") == car_network
   })
 }
 
