@@ -1,6 +1,7 @@
 // The history file, which has one earlier path on each line, oldest first.
 import io
 import settings
+import ./network { Network }
 import ./review
 import ./route { Accepted }
 
@@ -49,6 +50,11 @@ pub fn save(place: Place, path: Accepted) {
   if place.own_folder is some(folder) { io.make_private_folders(folder) }
 
   io.update(place.file, saved => {
+    // What's replaced is never a network file, of this network or any other.
+    claim if succeeds and (saved else []).utf8() is some(had) {
+      every net: Network { not network.describes(had.lines(), net) }
+    }
+
     // Every line that the file has now is a line of the text that replaces it.
     claim if succeeds {
       (saved else []).utf8() is some(had)

@@ -903,6 +903,41 @@ test "another network file is refused as the history, and still works" with scen
   })
 }
 
+table TextLine | text: Str                      | is_ceiling: Bool {
+  plain        | "ceiling 7"                    | true
+  padded       | "\t CeiLing\u{c}007 \r"        | true
+  commented    | "ceiling 1#most"               | true
+  highest      | "CEILING 9223372036854775807"  | true
+  before_cr    | "ceiling 3 # most\ralias SS1N" | true
+  after_cr     | "# The car.\rceiling 3"        | true
+  across_cr    | "ceiling\r3"                   | false
+  zero         | "CEILING 0"                    | false
+  too_high     | "CEILING 9223372036854775808"  | false
+  signed       | "ceiling +7"                   | false
+  longer       | "CEILING 7 W2XYZ"              | false
+  later        | "W2XYZ CEILING 7"              | false
+  in_comment   | "# ceiling 7"                  | false
+  no_number    | "ceiling # 7"                  | false
+  other        | "alias AREA"                   | false
+  empty        | ""                             | false
+}
+
+test "a text file is taken as the history unless it has a ceiling line, and then it's untouched"
+    with scenarios {
+  lines = [each(TextLine.all), each(TextLine.all)]
+  text = each("", "\u{feff}") + lines.map(line => line.text).join("\n")
+  with_tool(() => {
+    write_file("past", text)
+    outcome = run_command("net --history past", input: "RELAY")
+    if lines.any(line => line.is_ceiling) {
+      expect outcome.exit_code == 2 and outcome.stdout == "" and read_file("past") == text
+      expect outcome.stderr.contains("past: it looks like a network file")
+    } else {
+      expect outcome.exit_code == 0 and outcome.stdout == "RELAY\n"
+    }
+  })
+}
+
 test "a history may have paths through a station named CEILING" with scenarios {
   with_tool(() => {
     write_file("net", concat([example_network, "station CEILING\n"]))
