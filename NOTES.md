@@ -5,6 +5,9 @@
   a longer word, but a path of two hops would then print an alias that I never entered, against
   rule 8. Refusing just that path would break rule 5. So a format is refused at the start if any
   total from 0 to the ceiling would make it spell an alias, whichever path I meant to enter.
+- Is it right to refuse a history whose `ceiling` line ends in a bare CR, as in `ceiling 3`, CR,
+  `alias SS1N`? No network file would accept that as one line, but the file is plainly a network's,
+  and rule 15 protects those. So in looking for a history's `ceiling` line, a CR ends a line too.
 
 ## Rules that must always hold
 1. A hop that's parsed is written back as the same text.
@@ -27,6 +30,7 @@
 12. The number printed for `{hops}` is always the total that the path's last review showed me.
 13. A format with neither `{home}` nor `{hops}` is checked and printed as if they didn't exist.
 14. A comment in an accepted network file never hides a later line.
+15. A network file that I name as my history is never changed.
 
 ## Other rules
 - An alias has run out when its count is 0, so a station may follow `AREA-2` but not `AREA-0`. An
@@ -71,3 +75,6 @@
   isn't UTF-8, a default one that's a link out of its folder, and a HOME that's unset or isn't a
   folder.
 - If the history can't be saved, or its folder can't be made, the path is still printed.
+- A history that has gained a `ceiling` line since the run began can't be saved, so the exit code is 3.
+- With stations named CEILING and 7, the path `CEILING 7` is saved like any other. That history is
+  then refused until the line is removed.

@@ -78,6 +78,10 @@ total, isn't held to the ceiling, and is never flagged unreachable. Enter relays
 Paths are saved in `--history FILE`, or else in relay-path/history under `$XDG_STATE_HOME` or
 ~/.local/state.
 
+A history that looks like a network file is refused before any entry is read, and left as it is.
+That's one with a line that a network file would accept as its `ceiling` line, such as `ceiling 7`.
+**Any other text file is taken as a history, and your path is added to it.**
+
 Only the finished path goes to standard output, and the reviews and messages go to standard error.
 Don't redirect that while you type, or you'll get the prompt on standard output and no reviews.
 
@@ -196,6 +200,7 @@ counted or checked, and `{hops}` leaves it out.
 - It's saved once, in the history that was read at the start.
 - Saving keeps the lines that the history has at that moment, in their order, and puts the new path
   last. If that line was already there, it moves to the end.
+- Nothing is saved in a file that, as it's read for saving, would be accepted as a network file.
 
 ## What's only tested
 Whole runs are compared with a plain model of the spec (src/model.tests), through a pipe and at a
@@ -211,4 +216,5 @@ other tests cover:
   as someone relays each hop.
 - That with 5,000 stations that each hear ten others, a review or a `/route` takes under a second.
 - Which file is the history, and that a saved path is recalled as the same hops.
+- That a history with a `ceiling` line is refused at the start, and that other text files aren't.
 - That the history file survives a crash, a power cut, and several runs saving at once.

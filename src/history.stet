@@ -8,11 +8,22 @@ import ./route { Accepted }
 // Where the history is kept. The program makes its own folder, but not one that the operator names.
 pub data Place { file: Path, own_folder: Path? = none }
 
+// Why a file can't be used as the history.
+pub data Invalid { message: Text }
+
 pub fn default_place() -> Place {
   folder = settings.path("XDG_STATE_HOME/relay-path")
     else settings.path("HOME/.local/state/relay-path")
     else fail settings.invalid("HOME", "it isn't set, so name a history file with --history")
   Place { file: "{folder}/history", own_folder: folder }
+}
+
+fn refuse_network_file(file: Path, text: Str) {
+  if network.has_ceiling_line(text) {
+    fail Invalid {
+      message: "{file.display()}: it looks like a network file, since it has a ceiling line",
+    }
+  }
 }
 
 pub fn load(file: Path) -> List<Text> {
@@ -25,6 +36,7 @@ pub fn load(file: Path) -> List<Text> {
   }
 
   text = io.read_text(file) catch io.Error { reason: :missing, .. } { "" }
+  refuse_network_file(file, text)
   text.lines().filter(line => not line.is_blank()).map(line => copy line)
 }
 
@@ -74,6 +86,7 @@ pub fn save(place: Place, path: Accepted) {
     }
 
     text = (saved else []).utf8() else fail io.error(place.file, :not_utf8)
+    refuse_network_file(place.file, text)
     newest = review.listed(path.hops)
     lines = with_newest(text.lines(), newest)
     proof lines_stay_apart(lines)

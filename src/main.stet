@@ -99,7 +99,7 @@ fn load_history(file: Path, network_file: cli.File) -> List<Text> {
     fail Failure.read_failed("the history can't be kept in the network file")
   }
 
-  history.load(file)
+  history.load(file) catch history.Invalid(invalid) { fail Failure.read_failed(invalid.message) }
 }
 
 fn print_path(path: Accepted, format: transmit.Format, net: Network) {
@@ -157,7 +157,12 @@ fn run(options: Options) -> Bool {
   proof transmit.safe_format_keeps_path(path.hops, options.format, options.separator, draft.net)
   print_path(path, format, draft.net)
   history.save(place, path) catch e {
-    fail Failure.write_failed("the path wasn't saved: {e.unquoted()}")
+    reason = match e {
+      io.Error(failure) => failure.unquoted()
+      history.Invalid(invalid) => invalid.message
+    }
+
+    fail Failure.write_failed("the path wasn't saved: {reason}")
   }
 
   true

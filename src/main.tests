@@ -938,6 +938,18 @@ test "a text file is taken as the history unless it has a ceiling line, and then
   })
 }
 
+test "a history is refused even if its ceiling line was saved as a path" with scenarios {
+  with_tool(() => {
+    write_file("net", "ceiling 2\nstation CEILING\nstation 7")
+    saved = run_command("net --history past", input: "ceiling 7")
+    expect saved.exit_code == 0 and saved.stdout == "CEILING,7\n"
+
+    later = run_command("net --history past", input: "7")
+    expect later.exit_code == 2 and later.stderr.contains("looks like a network file")
+    expect read_file("past") == "CEILING 7\n"
+  })
+}
+
 test "a history may have paths through a station named CEILING" with scenarios {
   with_tool(() => {
     write_file("net", concat([example_network, "station CEILING\n"]))

@@ -254,6 +254,36 @@ fn Listing.check_known(self, number: Int, callsign: Str, home: Str) {
 
 fn parse_ceiling(digits: Str) -> Ceiling? { Ceiling.of(try digits.parse_digits(10)) }
 
+spec fn gives_a_ceiling(line: [u8]) -> Bool {
+  fields(line) is ["CEILING", digits] and digits.parse_digits(10) is some(most) and most >= 1
+}
+
+fn is_ceiling_line(line: Str) -> Bool {
+  claim result == gives_a_ceiling(line)
+
+  content = line.cut('#').0.upper_ascii()
+  prove content == hop.capitals(line.cut('#').0)
+  content.words().list() is ["CEILING", digits] and parse_ceiling(digits) is not none
+}
+
+// A CR ends a line here, since a file that's refused for its line ends is still someone's network.
+pub fn has_ceiling_line(text: Str) -> Bool {
+  claim every net: Network {
+    if describes(text.lines(), net) { result }
+  }
+
+  lines = text.lines()
+  for index, line in lines {
+    invariant every done in lines[..index] { not gives_a_ceiling(done.bytes.cut('\r').0) }
+
+    pieces = line.split('\r').list()
+    prove pieces[0] == line.bytes.cut('\r').0
+    if pieces.any(is_ceiling_line) { return true }
+  }
+
+  false
+}
+
 pub fn parse(text: Str) -> Network {
   claim if succeeds { describes(text.lines(), result) }
 
