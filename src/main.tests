@@ -1,6 +1,7 @@
 // These tests run the real main on a simulated machine.
 import file_details
 import random
+import system
 import extra/tui
 import server/scenarios {
   CommandResult, HostProcess, becomes_true, check_all_or_nothing, check_concurrent, read_file,
@@ -362,6 +363,31 @@ test "a format or separator that names an alias is refused" with scenarios {
     ("--separator", "relay", "RELAY"),
   )
   expect_refusal("{option} '{text}'", "{option}: can't name the alias {alias}")
+}
+
+// How these bytes are written in a test's command line.
+fn argument(bytes: [u8]) -> Text { system.decode_file_name(bytes) }
+
+const not_utf8 = "has to be UTF-8, with no character from U+10FE80 to U+10FEFF (see --help)"
+
+test "a format or separator that isn't UTF-8, or is read as if it weren't, is refused"
+    with scenarios {
+  (option, text) = each(
+    ("--separator", argument([0xb7])),
+    ("--separator", argument("\u{10feb7}")),
+    ("--format", argument(concat(["Gr", [0xfc, 0xdf], `e via {path}`]))),
+    ("--format", argument(concat(["Gr", [0xfc, 0xdf], "e"]))),
+  )
+  expect_refusal("{option} '{text}'", "{option}: {not_utf8}")
+}
+
+test "a format and separator in UTF-8 are printed as they were given" with scenarios {
+  expect_line(
+    homeless_network,
+    `--format 'Grüße via {path}' --separator ·`,
+    "hilltop w2xyz\n",
+    "Grüße via HILLTOP·W2XYZ",
+  )
 }
 
 test "a format may have callsigns, and words that only resemble an alias" with scenarios {

@@ -29,6 +29,18 @@ grep -q 'UNREACHABLE: K1ABC-7' err
 check 'K1ABC-7\n' 2 '' --format 'area-0,{path}'
 grep -q -- '--format: .* AREA$' err
 
+# Latin-1, and then the private-use character that stands for its byte b7 in an argument.
+check 'K1ABC-7 AREA\n' 2 '' --separator "$(printf '\267')"
+grep -q -- '--separator: .*UTF-8' err
+check 'K1ABC-7 AREA\n' 2 '' --format "$(printf 'Gr\374\337e via {path}')"
+grep -q -- '--format: .*UTF-8' err
+check 'K1ABC-7 AREA\n' 2 '' --separator "$(printf '\364\217\272\267')"
+grep -q -- '--separator: .*UTF-8' err
+
+# A file's name needn't be UTF-8.
+check 'AREA\n' 0 'AREA' --history "$(printf 'caf\351')"
+grep -qx AREA "$(printf 'caf\351')"
+
 check '\nK1ABC-7\n \t\r\nAREA-3\n\n/done\nAREA-1\n' 0 'K1ABC-7,AREA-3'
 
 check 'AREA-1\n' 0 'VIA AREA-1' --format 'VIA {path}'
