@@ -46,6 +46,15 @@ claim before io.write_stdout(bytes) {
   }
 }
 
+// That format and separator are the very bytes that the operator gave. An argument's text needn't
+// be, since it has an escape for each byte that isn't UTF-8.
+claim before io.write_stdout(_) {
+  any cli.read<Options>(_, _, _, _, _) returned options {
+    system.unescaped_name(options.format) == options.format
+      and system.unescaped_name(options.separator) == options.separator
+  }
+}
+
 // The format and separator don't change that path, for someone who reads the line back.
 claim before io.write_stdout(bytes) {
   any cli.read<Options>(_, _, _, _, _) returned options {

@@ -381,6 +381,54 @@ test "a format or separator that isn't UTF-8, or is read as if it weren't, is re
   expect_refusal("{option} '{text}'", "{option}: {not_utf8}")
 }
 
+// Good UTF-8, up to each end of the range that's refused.
+const good_characters: List<Text> = [
+  "·",
+  "\u{feff}",
+  "\u{fffd}",
+  "\u{e000}",
+  "\u{10fe7f}",
+  "\u{10ff00}",
+  "\u{10ffff}",
+]
+
+const refused_characters: List<Text> = ["\u{10fe80}", "\u{10feff}"]
+
+fn is_refused_character(character: Char) -> Bool { 0x10fe80 <= Int(character) <= 0x10feff }
+
+fn draw_bytes(edit rng: random.Rng) -> List<u8> {
+  characters = good_characters + refused_characters
+  character = rng.choice(characters) else panic("it isn't empty")
+  match rng.below(6) {
+    0 => [u8(0x80 + rng.below(0x80))]
+    1 => copy character.bytes[..character.size - 1]
+    else => copy character.bytes
+  }
+}
+
+test "whatever bytes a format or separator has, they're printed exactly or refused" (seed: u64)
+    with scenarios {
+  var rng = random.new(seed)
+  with_tool(
+    () => for _ in 0..8 {
+      given = draw_bytes(edit rng) + draw_bytes(edit rng)
+      (option, value, line) = match rng.below(3) {
+        0 => ("--separator", given, concat(["W2XYZ", given, "RELAY\n"]))
+        1 => ("--format", concat([given, `{path}`]), concat([given, "W2XYZ,RELAY\n"]))
+        else => ("--format", concat([`{path}`, given]), concat(["W2XYZ,RELAY", given, "\n"]))
+      }
+
+      outcome = run_command("net {option} '{argument(value)}'", input: "w2xyz relay")
+      if given.utf8() is some(text) and not text.char_list().any(is_refused_character) {
+        expect outcome.exit_code == 0 and outcome.stdout.bytes == line
+      } else {
+        expect outcome
+          == CommandResult { exit_code: 2, stderr: "relay-path: {option}: {not_utf8}\n" }
+      }
+    }
+  )
+}
+
 test "a format and separator in UTF-8 are printed as they were given" with scenarios {
   expect_line(
     homeless_network,
