@@ -31,6 +31,8 @@
 13. A format with neither `{home}` nor `{hops}` is checked and printed as if they didn't exist.
 14. A comment in an accepted network file never hides a later line.
 15. A network file that I name as my history is never changed.
+16. Apart from placeholders, an accepted format or separator is printed with just the bytes that I
+    gave.
 
 ## Other rules
 - An alias has run out when its count is 0, so a station may follow `AREA-2` but not `AREA-0`. An
@@ -65,7 +67,8 @@
 - A recalled path is checked against the network file as it is now.
 - A format is checked as it would be printed, with `{home}` and `{hops}` filled in. So neither may
   touch `{path}`, and an alias named HOME or HOPS doesn't stop me from using them.
-- `{home}` without a `home` line is reported before any other fault of a format that has `{path}`.
+- A format that isn't UTF-8 is reported as that, whatever else is wrong with it. Next comes a missing
+  `{path}`, and then `{home}` without a `home` line.
 - A terminal that can't edit lines, as with TERM=dumb, has no Tab or Up, and doesn't bring a refused
   entry back. Ctrl-C there ends the program by its signal, and not with exit code 1.
 - A piped line is skipped if it has only white space of any kind, even no-break or zero-width spaces.

@@ -59,8 +59,10 @@ them. The format may also have these, any number of times, and even in a word su
 They're written in lower case. Anything else in braces is printed as it stands, and so is all of the
 separator.
 
-The format and separator are refused before any entry is read if they can't be filled in, or could
-change the path:
+Both have to be UTF-8, or they're refused before any entry is read. So are the private-use characters
+from U+10FE80 to U+10FEFF, such as `f4 8f ba b7`. Every other character is printed exactly.
+
+They're also refused then if they can't be filled in, or could change the path:
 - The format has `{home}`, and the network file has no `home` line.
 - The format has `{path}` more than once.
 - An ASCII letter, a digit or a dash would touch a hop, by being next to `{path}` or at either end of
@@ -190,8 +192,10 @@ counted or checked, and `{hops}` leaves it out.
   Hops row gives for that path.
 - Each of your hops is printed once, with no ASCII letter, digit or dash touching it. The line's other
   words come from the format and separator, and none of them is an alias in the network file.
-- A format that has `{path}`, with a separator that isn't empty, is refused in just
-  [the four cases above](#running-it), and before any entry is read.
+- Apart from placeholders, the format and separator are printed with just the bytes that you gave.
+- If both are UTF-8 without those private-use characters, the format has `{path}` and the separator
+  isn't empty, they're refused in just [the four cases above](#running-it), and before any entry is
+  read.
 - A format with neither `{home}` nor `{hops}` is checked as it's written, and only its `{path}` is
   replaced.
 
@@ -210,6 +214,7 @@ other tests cover:
 - Reading keys and lines, which answers mean yes, completion, Up, `/find` and `/history`.
 - The Not heard and Stops at rows, the messages for mistakes and refused formats, and the exit codes.
 - That a format without `{path}`, or an empty separator, is refused.
+- Just which bytes and characters of a format or separator are refused as not UTF-8.
 - That filling in one placeholder never makes another.
 - That completion offers an alias only with a count that the prompt takes.
 - That a message on an accepted path, relayed one hop at a time, meets every named station, so long

@@ -1,6 +1,7 @@
 // The operator's transmit format.
 part transmit_proofs
 
+import system
 import ./hop { Hop }
 import ./network { Network }
 import ./route { Accepted }
@@ -11,8 +12,13 @@ const hops_placeholder = "\{hops}"
 
 const max_total_size = 20  // A total is within the ceiling, and no Int is longer when it's written.
 
-pub type Template = Text where it.contains(path_placeholder), "needs \{path} where the hops go"
-pub type Separator = Text where not it.is_empty(), "can't be empty"
+// In an argument, each byte that isn't UTF-8 arrives as an escape in this range, and so does each
+// byte of a character in it. Printing the escapes would print bytes that were never given.
+type Verbatim = Text
+  where not system.has_escapes(it), "has to be UTF-8, with no character from U+10FE80 to U+10FEFF"
+
+pub type Template = Verbatim where it.contains(path_placeholder), "needs \{path} where the hops go"
+pub type Separator = Verbatim where not it.is_empty(), "can't be empty"
 
 pub data Format { template: Template, separator: Separator }
 
