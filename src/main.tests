@@ -1041,6 +1041,16 @@ test "a path that can't be saved is still printed, but that's an error" with sce
   })
 }
 
+test "with /dev/null as the history, a path is printed with no complaint" with scenarios {
+  with_tool(() => {
+    write_file("net", example_network)
+    expect run_command("net --history /dev/null", input: "hilltop wide2-2\n") == CommandResult {
+      stdout: "HILLTOP,WIDE2-2\n",
+      stderr: "  Path:        HILLTOP WIDE2-2\n  Hops:        3 of 7\n  Reaches:     HILLTOP\n",
+    }
+  })
+}
+
 test "a path is still printed if the home folder is read-only" with scenarios {
   with_tool(() => {
     scenarios.main_host().run_function(() => {

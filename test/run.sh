@@ -46,3 +46,9 @@ check '\nK1ABC-7\n \t\r\nAREA-3\n\n/done\nAREA-1\n' 0 'K1ABC-7,AREA-3'
 check 'AREA-1\n' 0 'VIA AREA-1' --format 'VIA {path}'
 check '/recall 2\n' 0 'K1ABC-7 AREA-3' --separator ' '
 printf 'AREA-1\nK1ABC-7 AREA-3\n' | diff - state/relay-path/history
+
+# Only that very name goes without a history.
+check 'AREA\n' 0 'AREA' --history /dev/null
+ln -s /dev/null nothing
+check 'AREA\n' 3 'AREA' --history nothing
+check 'AREA\n' 3 'AREA' --history /dev/./null
