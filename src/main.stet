@@ -93,6 +93,10 @@ spec fn is_read_from(file: cli.File, net: Network) -> Bool {
   }
 }
 
+spec fn wants_history(options: Options) -> Bool {
+  if options.history is some(named) { named.text() != "/dev/null" }
+}
+
 fn load_network(file: cli.File) -> Network {
   text = io.read_text(file.path()) catch e { fail Failure.read_failed(e.unquoted()) }
   network.parse(text) catch invalid { fail Failure.read_failed("{file.text()}: {invalid.message}") }
@@ -125,12 +129,19 @@ fn run(options: Options) -> Bool {
     any load_network(_) returned loaded { route.hops_consumed(printed.hops) <= loaded.ceiling }
   }
 
-  // The dialog starts with no hops, the network in the operator's file, and the history.
+  // The dialog starts with no hops, the network in the operator's file, and any history.
   claim before dialog.build_path(start, _) {
     start.hops.is_empty()
       and is_read_from(options.network, start.net)
-      and history.load returned start.earlier
+      and if wants_history(options) {
+        history.load returned start.earlier
+      } else {
+        start.earlier.is_empty()
+      }
   }
+
+  // A run without a history has none to fail on.
+  claim if not wants_history(options) { load_history never called and history.save never called }
 
   // A format that could change the path is refused before any entry is read.
   claim before dialog.build_path(start, _) {
@@ -147,7 +158,9 @@ fn run(options: Options) -> Bool {
 
   // A finished path is never dropped.
   claim after dialog.build_path(_, _) returned some(path) { print_path(path, _, _) called }
-  claim if succeeds and result { io.write_stdout returned _ and history.save returned _ }
+  claim if succeeds and result {
+    io.write_stdout returned _ and if wants_history(options) { history.save returned _ }
+  }
 
   net = load_network(options.network)
   format = transmit.Format { template: options.format, separator: options.separator }

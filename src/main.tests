@@ -1051,6 +1051,18 @@ test "with /dev/null as the history, a path is printed with no complaint" with s
   })
 }
 
+test "without a history, a run is like one with an empty history, but saves nothing" (run: Run)
+    with scenarios {
+  input = run.entries.map(entry => "{run.line(entry)}\n").join("")
+  with_tool(() => {
+    write_file("net", run.network_file())
+    write_file(default_history, "RELAY\n")
+    expect run_command("net --history /dev/null", input: input)
+      == run_command("net --history fresh", input: input)
+    expect read_file(default_history) == "RELAY\n"
+  })
+}
+
 test "a path is still printed if the home folder is read-only" with scenarios {
   with_tool(() => {
     scenarios.main_host().run_function(() => {
@@ -1113,6 +1125,15 @@ test "only a yes confirms a path" with scenarios {
     app.type_text("{answer}\r")
     expect app.wait_for_exit(1s) is none
     expect app.stdout() == "" and read_file(default_history) is none
+  })
+}
+
+test "without a history, a terminal still asks" with scenarios {
+  with_tool(() => {
+    app = start_confirming(each("", "TERM=dumb ") + "net --history /dev/null", "RELAY")
+    expect app.stdout() == ""
+    expect_ending(app, "y\r", 0, "RELAY\n")
+    expect read_file(default_history) is none
   })
 }
 
