@@ -78,6 +78,7 @@
   isn't UTF-8, a default one that's a link out of its folder, and a HOME that's unset or isn't a
   folder.
 - If the history can't be saved, or its folder can't be made, the path is still printed.
+- Another name for /dev/null, such as a link to it, is a history that can't be saved.
 - A history that has gained a `ceiling` line since the run began can't be saved, so the exit code is 3.
 - With stations named CEILING and 7, the path `CEILING 7` is saved like any other. That history is
   then refused until the line is removed.

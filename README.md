@@ -78,7 +78,8 @@ aren't counted or checked**. A station that you write in the format or separator
 total, isn't held to the ceiling, and is never flagged unreachable. Enter relays at the prompt.
 
 Paths are saved in `--history FILE`, or else in relay-path/history under `$XDG_STATE_HOME` or
-~/.local/state.
+~/.local/state. With `--history /dev/null`, written just so, there are no earlier paths and nothing is
+saved. A terminal still asks before it uses the path.
 
 A history that looks like a network file is refused before any entry is read, and left as it is.
 That's one with a line that a network file would accept as its `ceiling` line, such as `ceiling 7`.
@@ -201,7 +202,8 @@ counted or checked, and `{hops}` leaves it out.
 
 **What's saved**
 - Only that path is saved, and only after it's printed. Nothing else changes the disk.
-- It's saved once, in the history that was read at the start.
+- It's saved once, in the history that was read at the start. With `--history /dev/null`, no history
+  is read or saved, and there are no earlier paths.
 - Saving keeps the lines that the history has at that moment, in their order, and puts the new path
   last. If that line was already there, it moves to the end.
 - Nothing is saved in a file that, as it's read for saving, would be accepted as a network file.

@@ -18,7 +18,8 @@ data Options {
   // total
   format: transmit.Template = "\{path}",
   separator: transmit.Separator = ",",  // what goes between the hops
-  // where earlier paths are kept, in place of ~/.local/state/relay-path/history
+  // where earlier paths are kept, in place of ~/.local/state/relay-path/history, or /dev/null to
+  // keep none
   history: cli.File?,
 }
 
@@ -102,8 +103,10 @@ fn load_network(file: cli.File) -> Network {
   network.parse(text) catch invalid { fail Failure.read_failed("{file.text()}: {invalid.message}") }
 }
 
-fn history_place(options: Options) -> history.Place {
+// Returns none if the operator wants no history.
+fn history_place(options: Options) -> history.Place? {
   named = options.history else return history.default_place()
+  if named.text() == "/dev/null" { return none }
   history.Place { file: named.path() }
 }
 
@@ -113,6 +116,17 @@ fn load_history(file: Path, network_file: cli.File) -> List<Text> {
   }
 
   history.load(file) catch history.Invalid(invalid) { fail Failure.read_failed(invalid.message) }
+}
+
+fn save_history(place: history.Place, path: Accepted) {
+  history.save(place, path) catch e {
+    reason = match e {
+      io.Error(failure) => failure.unquoted()
+      history.Invalid(invalid) => invalid.message
+    }
+
+    fail Failure.write_failed("the path wasn't saved: {reason}")
+  }
 }
 
 fn print_path(path: Accepted, format: transmit.Format, net: Network) {
@@ -166,8 +180,12 @@ fn run(options: Options) -> Bool {
   format = transmit.Format { template: options.format, separator: options.separator }
   format.check(net) catch invalid { fail Failure.read_failed(invalid.message) }
   place = history_place(options) catch e { fail Failure.read_failed("{e}") }
-  earlier = load_history(place.file, options.network) catch io.Error(e) {
-    fail Failure.read_failed(e.unquoted())
+  earlier: List<Text> = if place is some(kept) {
+    load_history(kept.file, options.network) catch io.Error(e) {
+      fail Failure.read_failed(e.unquoted())
+    }
+  } else {
+    []
   }
 
   var draft = Session.new(net, earlier)
@@ -178,14 +196,7 @@ fn run(options: Options) -> Bool {
   path = finished else return false
   proof transmit.safe_format_keeps_path(path.hops, options.format, options.separator, draft.net)
   print_path(path, format, draft.net)
-  history.save(place, path) catch e {
-    reason = match e {
-      io.Error(failure) => failure.unquoted()
-      history.Invalid(invalid) => invalid.message
-    }
-
-    fail Failure.write_failed("the path wasn't saved: {reason}")
-  }
+  if place is some(kept) { save_history(kept, path) }
 
   true
 }
