@@ -1,10 +1,6 @@
 # Notes
 
 ## Open questions about the spec
-- Is it right to refuse `WIDE{hops}` when the network has the alias `WIDE2`? `{hops}` may be part of
-  a longer word, but a path of two hops would then print an alias that I never entered, against
-  rule 8. Refusing just that path would break rule 5. So a format is refused at the start if any
-  total from 0 to the ceiling would make it spell an alias, whichever path I meant to enter.
 - Is it right to refuse a history whose `ceiling` line ends in a bare CR, as in `ceiling 3`, CR,
   `alias SS1N`? No network file would accept that as one line, but the file is plainly a network's,
   and rule 15 protects those. So in looking for a history's `ceiling` line, a CR ends a line too.
@@ -64,7 +60,9 @@
 - An entry with a malformed or unknown hop adds nothing, and comes back on the line for editing.
 - Completion brings up no alias for a count that the prompt would refuse, as in `ar-03`. `ar-` gives
   `AREA-`, ready for its count. A count over the ceiling is offered, since such an entry is added.
-- A recalled path is checked against the network file as it is now.
+- Networks share the default history, and a recalled path is checked against the network file as it
+  is now. So another network's alias is taken as a station if it looks like a callsign, as `SS1N-3`
+  does.
 - A format is checked as it would be printed, with `{home}` and `{hops}` filled in. So neither may
   touch `{path}`, and an alias named HOME or HOPS doesn't stop me from using them.
 - A format that isn't UTF-8 is reported as that, whatever else is wrong with it. Next comes a missing
