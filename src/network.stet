@@ -360,14 +360,9 @@ proof fn blank_end_hides_nothing(line: [u8]) {
   require if line.cut('\r').1 is some(rest) { is_spaces(rest) }
   claim hides_no_line(line)
 
+  // A comment has the blanks in it. Without one, they follow the last word.
   at = line.find('\r') else return
-  if line[..at].has('#') {
-    prove line[..at].cut('#').0 == line.cut('#').0
-  } else {
-    prove line[..at].cut('#').0 == line[..at] and line.cut('#').0 == line
-    prove hop.capitals(line) == hop.capitals(line[..at]) + line[at..]
-    spaces_add_no_word(hop.capitals(line[..at]), line[at..])
-  }
+  if not line[..at].has('#') { spaces_add_no_word(hop.capitals(line[..at]), line[at..]) }
 }
 
 proof fn spaces_add_no_word(text: [u8], spaces: [u8]) {
@@ -378,8 +373,5 @@ proof fn spaces_add_no_word(text: [u8], spaces: [u8]) {
   start = text.word_start(0)
   if start == text.size { return }
   end = text.word_end(start + 1)
-  prove (text + spaces).word_start(0) == start
-  prove (text + spaces).word_end(start + 1) == end
-  prove (text + spaces)[end..] == text[end..] + spaces
   spaces_add_no_word(text[end..], spaces)
 }

@@ -286,20 +286,6 @@ pub proof fn plain_format_stands(hops: [Hop], template: [u8], separator: [u8], n
   claim if is_safe(template, separator, net) {
     line_for(hops, template, separator, net) == template.replace("\{path}", path)
   }
-
-  (before, some(after)) = template.cut_bytes("\{path}") else return
-  lacks_in_parts(before, "\{path}", after, "\{home}")
-  lacks_in_parts(before, "\{path}", after, "\{hops}")
-  prove every total: Int {
-    filled(before, net, total) == before and filled(after, net, total) == after
-  }
-
-  prove if not after.contains("\{path}") { after.replace("\{path}", path) == after }
-}
-
-proof fn lacks_in_parts(left: [u8], middle: [u8], right: [u8], part: [u8]) {
-  require not (left + middle + right).contains(part)
-  claim left.find_bytes(part) is none and right.find_bytes(part) is none
 }
 
 // What `check` asks of a format is enough for any path within the ceiling.
@@ -340,7 +326,6 @@ proof fn items_stay_apart(left: [u8], right: [u8]) {
   if left.size == 0 or right.size == 0 { return }
   if closes_item(left) {
     items_split_at(left, right[0], right[1..])
-    items_split_at([], right[0], right[1..])
   } else {
     last = left.size - 1
     items_split_at(left[..last], left[last], right)
