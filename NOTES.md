@@ -65,8 +65,8 @@
   does.
 - A format is checked as it would be printed, with `{home}` and `{hops}` filled in. So neither may
   touch `{path}`, and an alias named HOME or HOPS doesn't stop me from using them.
-- A format that isn't UTF-8 is reported as that, whatever else is wrong with it. Next comes a missing
-  `{path}`, and then `{home}` without a `home` line.
+- A format that isn't UTF-8 is reported as that, whatever else is wrong with it. Next comes a
+  missing `{path}`, and then `{home}` without a `home` line.
 - A terminal that can't edit lines, as with TERM=dumb, has no Tab or Up, and doesn't bring a refused
   entry back. Ctrl-C there ends the program by its signal, and not with exit code 1.
 - A piped line is skipped if it has only white space of any kind, even no-break or zero-width spaces.
@@ -77,6 +77,6 @@
   folder.
 - If the history can't be saved, or its folder can't be made, the path is still printed.
 - Another name for /dev/null, such as a link to it, is a history that can't be saved.
-- A history that has gained a `ceiling` line since the run began can't be saved, so the exit code is 3.
+- A history that has gained a `ceiling` line during the run isn't saved, so the exit code is 3.
 - With stations named CEILING and 7, the path `CEILING 7` is saved like any other. That history is
   then refused until the line is removed.

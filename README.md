@@ -59,10 +59,11 @@ them. The format may also have these, any number of times, and even in a word su
 They're written in lower case. Anything else in braces is printed as it stands, and so is all of the
 separator.
 
-Both have to be UTF-8, or they're refused before any entry is read. So are the private-use characters
-from U+10FE80 to U+10FEFF, such as `f4 8f ba b7`. Every other character is printed exactly.
+A format or separator that isn't UTF-8 is refused before any entry is read. So is one with a
+private-use character from U+10FE80 to U+10FEFF, such as `f4 8f ba b7`. Other private-use characters
+are printed exactly.
 
-They're also refused then if they can't be filled in, or could change the path:
+The format and separator are also refused then if they can't be filled in, or could change the path:
 - The format has `{home}`, and the network file has no `home` line.
 - The format has `{path}` more than once.
 - An ASCII letter, a digit or a dash would touch a hop, by being next to `{path}` or at either end of
@@ -78,12 +79,13 @@ aren't counted or checked**. A station that you write in the format or separator
 total, isn't held to the ceiling, and is never flagged unreachable. Enter relays at the prompt.
 
 Paths are saved in `--history FILE`, or else in relay-path/history under `$XDG_STATE_HOME` or
-~/.local/state. With `--history /dev/null`, written just so, there are no earlier paths and nothing is
-saved. A terminal still asks before it uses the path.
+~/.local/state. With `--history /dev/null`, written just so, there are no earlier paths and nothing
+is saved. A terminal still asks before it uses the path.
 
 A history that looks like a network file is refused before any entry is read, and left as it is.
-That's one with a line that a network file would accept as its `ceiling` line, such as `ceiling 7`.
-**Any other text file is taken as a history, and your path is added to it.**
+That's one with a line that a network file would accept as its `ceiling` line, such as `ceiling 7`,
+even if it ends in a bare carriage return. **Any other text file is taken as a history, and your
+path is added to it.**
 
 Only the finished path goes to standard output, and the reviews and messages go to standard error.
 Don't redirect that while you type, or you'll get the prompt on standard output and no reviews.

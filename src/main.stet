@@ -162,8 +162,9 @@ fn run(options: Options) -> Bool {
     transmit.is_safe(options.format, options.separator, start.net)
   }
 
-  // The path is saved in the history that it could have been recalled from.
+  // The path is saved once, in the history that it could have been recalled from.
   claim before history.save(place, _) { history.load(place.file) returned _ }
+  claim history.save.calls.size <= 1
 
   // A terminal is never treated as a pipe, which would skip the confirmation.
   claim before dialog.build_path(_, is_attended) {
