@@ -1,34 +1,27 @@
 # Notes
 
-## Open questions about the spec
-- Is it right to refuse a history whose `ceiling` line ends in a bare CR, as in `ceiling 3`, CR,
-  `alias SS1N`? No network file would accept that as one line, but the file is plainly a network's,
-  and rule 15 protects those. So in looking for a history's `ceiling` line, a CR ends a line too.
-
 ## Rules that must always hold
 1. A hop that's parsed is written back as the same text.
-2. The hop total that I'm shown is one for each named station, plus each alias's count.
-3. I'm never given a path that's over the network's hop ceiling.
-4. Every named station after an alias that has run out is flagged unreachable, and I'm never given a
-   path that has one.
-5. A path that breaks neither of those two rules is accepted, with my hops in my order.
-6. At a terminal, nothing goes into my history until I've confirmed it. Saving a path never loses an
-   earlier one.
-7. Empty lines in piped input, wherever they are, never change the path or the exit code.
-8. In the printed line, each of my hops stands once, whole and in order, and the format and separator
-   add no alias to them.
-9. A path from `/route` is always accepted and reaches that station, and no path with fewer hops
+2. The hop total is one for each named station, plus each alias's count. The number printed for
+   `{hops}` is the total that the path's last review showed me.
+3. I'm never given a path that's over the network's hop ceiling, or that has a named station after an
+   alias that has run out. Every such station is flagged unreachable. Any other path that has a hop
+   is accepted, with my hops in my order.
+4. At a terminal, nothing goes into my history until I've confirmed it.
+5. Saving a path never loses an earlier one, and never changes a network file that I name as my
+   history.
+6. Blank lines in piped input, wherever they are, never change the path or the exit code. A line is
+   blank if it has only white space of any kind, even no-break or zero-width spaces.
+7. In the printed line, each of my hops stands once, whole and in order. The format and separator add
+   no alias to them, and apart from placeholders are printed with just the bytes that I gave.
+8. A path from `/route` is always accepted and reaches that station, and no path with fewer hops
    reaches it.
-10. Given a home, "Reaches" lists just the stations that the message gets to by my file, but for
-    home and any that's flagged unreachable.
-11. The `home`, `hears` and `repeater` lines never change a path's hop total, its UNREACHABLE row,
+9. Given a home, "Reaches" lists just the stations that the message gets to by my file, but for home
+   and any that's flagged unreachable.
+10. The `home`, `hears` and `repeater` lines never change a path's hop total, its UNREACHABLE row,
     or whether it's accepted.
-12. The number printed for `{hops}` is always the total that the path's last review showed me.
-13. A format with neither `{home}` nor `{hops}` is checked and printed as if they didn't exist.
-14. A comment in an accepted network file never hides a later line.
-15. A network file that I name as my history is never changed.
-16. Apart from placeholders, an accepted format or separator is printed with just the bytes that I
-    gave.
+11. A comment in an accepted network file never hides a later line. Only LF and CR count as line
+    ends for this, so a form feed or a Unicode line separator is part of the comment that it's in.
 
 ## Other rules
 - An alias has run out when its count is 0, so a station may follow `AREA-2` but not `AREA-0`. An
@@ -44,8 +37,6 @@
   to an alias.
 - A name can't be both an alias and a station or home. Case doesn't matter, and nor do repeated
   lines, except that a second `ceiling` or `home` is refused even if it's the same.
-- Only LF and CR count as line ends for rule 14. A form feed, or a Unicode line separator, is part
-  of the comment that it's in.
 - A `home` line doesn't list home as heard. Without a `station` line it isn't completed, and in a
   path it's treated like any other name that isn't listed.
 - A `repeater` line may name home, which still never relays. A station may be said to hear itself.
@@ -54,7 +45,7 @@
 - A station that relays and is named again after a spent alias is under "Relayed by" and
   UNREACHABLE, and so isn't under "Reaches".
 - `/route` takes one callsign, in any case. With none or several, it's an unknown command.
-- A path with no hops is refused. A path may name the same station twice.
+- A path may name the same station twice.
 - An entry that takes the path over the ceiling, or strands a station, is added and flagged. The
   path is refused only when it's finished.
 - An entry with a malformed or unknown hop adds nothing, and comes back on the line for editing.
@@ -69,7 +60,6 @@
   missing `{path}`, and then `{home}` without a `home` line.
 - A terminal that can't edit lines, as with TERM=dumb, has no Tab or Up, and doesn't bring a refused
   entry back. Ctrl-C there ends the program by its signal, and not with exit code 1.
-- A piped line is skipped if it has only white space of any kind, even no-break or zero-width spaces.
 - Piped paths are saved too. A path that's used again moves to the newest place in the history,
   which is never trimmed.
 - A history that can't be read stops the run, with exit code 2 and no path. That includes one that
@@ -77,6 +67,7 @@
   folder.
 - If the history can't be saved, or its folder can't be made, the path is still printed.
 - Another name for /dev/null, such as a link to it, is a history that can't be saved.
+- In looking for a history's `ceiling` line, a CR ends a line too.
 - A history that has gained a `ceiling` line during the run isn't saved, so the exit code is 3.
 - With stations named CEILING and 7, the path `CEILING 7` is saved like any other. That history is
   then refused until the line is removed.
