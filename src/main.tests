@@ -10,7 +10,10 @@ import server/scenarios {
 import ./home_model { World }
 import ./model { Model, Run, Runs, Setup }
 
-const network_file = """
+const example_network: [u8] = embed "../network.example"
+const coverage_network: [u8] = embed "../coverage.example"
+
+const small_network = """
   ceiling 5
   alias AREA
   alias RELAY
@@ -19,16 +22,36 @@ const network_file = """
   station W2XYZ
   """
 
+const homeless_network = """
+  ceiling 12
+  alias AREA
+  alias WIDE2
+  station K1ABC-7
+  station HILLTOP
+  station W2XYZ
+  station G0FAR
+
+  """
+
+// The same, with a home.
+const home_network: Text = homeless_network + """
+  home n0call
+  repeater HILLTOP WIDE2
+  repeater W2XYZ
+  hears HILLTOP N0CALL
+  hears W2XYZ HILLTOP
+  hears G0FAR W2XYZ
+
+  """
+
+// Another network's file, to name as the history by mistake.
+const car_network = "# The car.\nstation K9CAR\n  Ceiling 2 # most\nalias WIDE2\n"
+
 const default_history = "/home/op/.local/state/relay-path/history"
 
-fn with_tool(scene: fn()) {
-  scenarios.run(
-    main,
-    autostart: false,
-    settings: ["HOME=/home/op"],
-    files: [("net", network_file), ("bad", "hello")],
-    scene,
-  )
+// Runs the scene on a machine that has this network in the file `net`.
+fn with_tool(net: [u8] = small_network, scene: fn()) {
+  scenarios.run(main, autostart: false, settings: ["HOME=/home/op"], files: [("net", net)], scene)
 }
 
 test "each entry is reviewed, and only the path goes to standard output" with scenarios {
@@ -41,22 +64,16 @@ test "each entry is reviewed, and only the path goes to standard output" with sc
   })
 }
 
-const example_network: [u8] = embed "../network.example"
-
 test "the README's piped example works on the example network" with scenarios {
-  with_tool(() => {
-    write_file("net", example_network)
+  with_tool(example_network, () => {
     outcome = run_command(`net --format 'UNPROTO APRS VIA {path}'`, input: "hilltop wide2-2\n")
     expect outcome.exit_code == 0 and outcome.stdout == "UNPROTO APRS VIA HILLTOP,WIDE2-2\n"
   })
 }
 
-const coverage_network: [u8] = embed "../coverage.example"
-
 // Pipes the entries in on the second example network, and looks at how the messages end.
 fn expect_with_home(input: Str, exit_code: Int, output: Str, ending: [Str]) {
-  with_tool(() => {
-    write_file("net", coverage_network)
+  with_tool(coverage_network, () => {
     outcome = run_command("net --history past", input: input)
     expect outcome.exit_code == exit_code and outcome.stdout == output
     expect outcome.stderr.lines().last_items(ending.size) == ending
@@ -118,8 +135,7 @@ test "a script with a mistake in it gets no path" with scenarios {
 
 test "a stray empty line in a pipe loses no hops" with scenarios {
   input = each("HILLTOP\n\nWIDE2-2\n", "\nHILLTOP\n\n \t\nWIDE2-2\n\n/done\nAREA-1\n")
-  with_tool(() => {
-    write_file("net", example_network)
+  with_tool(example_network, () => {
     outcome = run_command("net --history past", input: input)
     expect outcome.exit_code == 0 and outcome.stdout == "HILLTOP,WIDE2-2\n"
     expect read_file("past") == "HILLTOP WIDE2-2\n"
@@ -164,8 +180,7 @@ fn check_piped_run(run: Run, edit operator: Model) {
     }
   }
 
-  input = run.entries.map(entry => "{run.line(entry)}\n").join("")
-  expect run_command("net --history past", input: input) == expected
+  expect run_command("net --history past", input: run.input()) == expected
 }
 
 // The runs share a history, and each has its own ceiling.
@@ -189,9 +204,8 @@ test "a home changes just the model's rows, and never the total, the flags or th
 ) with scenarios {
   var rng = random.new(seed)
   world = World.draw(edit rng)
-  with_tool(() => {
+  with_tool(world.network_file(edit rng), () => {
     write_file("plain", world.plain_lines().join("\n"))
-    write_file("net", world.network_file(edit rng))
     for _ in 0..8 {
       path = home_model.draw_path(edit rng)
       var expected = run_command("plain", input: path.join(" "))
@@ -206,8 +220,7 @@ test "a route is the first path that the model finds by trying them all" (seed: 
     with scenarios {
   var rng = random.new(seed)
   world = World.draw(edit rng)
-  with_tool(() => {
-    write_file("net", world.network_file(edit rng))
+  with_tool(world.network_file(edit rng), () => {
     for station in home_model.stations {
       outcome = run_command("net", input: "/route {station}")
       match world.route(station) {
@@ -236,8 +249,7 @@ test "blank lines change nothing in a piped run" (run: Run, strays: List<(u8, Bl
   var padded = copy lines
   for (place, blank) in strays { padded.insert(Int(place) % (padded.size + 1), blank.text) }
 
-  with_tool(() => {
-    write_file("net", run.network_file())
+  with_tool(run.network_file(), () => {
     for name in ["plain", "padded"] { write_file(name, Model {}.history_file()) }
     expect run_command("net --history padded", input: padded.join("\n"))
       == run_command("net --history plain", input: lines.join("\n"))
@@ -247,6 +259,7 @@ test "blank lines change nothing in a piped run" (run: Run, strays: List<(u8, Bl
 
 test "a network file that can't be used is reported" with scenarios {
   with_tool(() => {
+    write_file("bad", "hello")
     expect run_command("gone")
       == CommandResult { exit_code: 2, stderr: "relay-path: gone: no such file or folder\n" }
     expect run_command("bad") == CommandResult {
@@ -258,12 +271,9 @@ test "a network file that can't be used is reported" with scenarios {
 }
 
 test "a repeater for an alias that isn't listed refuses the file" with scenarios {
-  with_tool(() => {
-    write_file(
-      "net",
-      "ceiling 7\nhears HILLTOP N0CALL\nrepeater HILLTOP WIDE1\nalias WIDE2\nstation HILLTOP\n"
-        + "home N0CALL\n",
-    )
+  net = "ceiling 7\nhears HILLTOP N0CALL\nrepeater HILLTOP WIDE1\nalias WIDE2\nstation HILLTOP\n"
+    + "home N0CALL\n"
+  with_tool(net, () => {
     expect run_command("net --history past", input: "hilltop\n") == CommandResult {
       exit_code: 2,
       stderr: "relay-path: net: line 3: WIDE1 isn't a listed alias\n",
@@ -276,8 +286,7 @@ test "a network file with a line after a bare carriage return is refused" with s
     ("ceiling 3 # most\ralias SS1N\r", 1),
     ("ceiling 3\r\nstation W2XYZ\r\n# aliases\ralias SS1N\r\n", 3),
   )
-  with_tool(() => {
-    write_file("net", net)
+  with_tool(net, () => {
     expect run_command("net --history past", input: "ss1n-7\n") == CommandResult {
       exit_code: 2,
       stderr: "relay-path: net: line {number}: "
@@ -323,8 +332,7 @@ test "a format that would lose the hops, or run them together, is refused" with 
 
 // The input stays open and empty, so the refusal has to come before any entry is read.
 fn expect_refusal(options: Str, message: Str, net: [u8] = example_network) {
-  with_tool(() => {
-    write_file("net", net)
+  with_tool(net, () => {
     process = start_command("net --history past {options}")
     expect process.wait_for_exit(1m) == 2
     expect process.stderr() == "relay-path: {message}\n"
@@ -439,8 +447,7 @@ test "a format and separator in UTF-8 are printed as they were given" with scena
 }
 
 test "a format may have callsigns, and words that only resemble an alias" with scenarios {
-  with_tool(() => {
-    write_file("net", concat([example_network, "alias PATH\n"]))
+  with_tool(concat([example_network, "alias PATH\n"]), () => {
     outcome = run_command(
       `net --history past --format 'N0CALL-9>APRS,{path}:AREAS' --separator ' via '`,
       input: "hilltop path-2\n",
@@ -450,30 +457,8 @@ test "a format may have callsigns, and words that only resemble an alias" with s
   })
 }
 
-const homeless_network = """
-  ceiling 12
-  alias AREA
-  alias WIDE2
-  station K1ABC-7
-  station HILLTOP
-  station W2XYZ
-  station G0FAR
-
-  """
-
-const home_network: Text = homeless_network + """
-  home n0call
-  repeater HILLTOP WIDE2
-  repeater W2XYZ
-  hears HILLTOP N0CALL
-  hears W2XYZ HILLTOP
-  hears G0FAR W2XYZ
-
-  """
-
 fn expect_line(net: Str, options: Str, input: Str, line: Str) {
-  with_tool(() => {
-    write_file("net", net)
+  with_tool(net, () => {
     outcome = run_command("net --history past {options}", input: input)
     expect outcome.exit_code == 0 and outcome.stdout == "{line}\n"
   })
@@ -490,8 +475,7 @@ test "home's callsign is printed in capitals, wherever the format asks for it" w
 
 test "the hop total is printed, for a path that's typed and for one that's recalled"
     with scenarios {
-  with_tool(() => {
-    write_file("net", home_network)
+  with_tool(home_network, () => {
     typed = run_command(
       `net --history past --format '{home}>APRS,{path} ({hops} hops)'`,
       input: "hilltop wide2-2\n",
@@ -533,8 +517,7 @@ test "the total is that of the finished path, after a route and an undo" with sc
 }
 
 test "a format with home and the total still needs its path" with scenarios {
-  with_tool(() => {
-    write_file("net", home_network)
+  with_tool(home_network, () => {
     outcome = run_command(`net --history past --format '{home} {hops}'`, input: "hilltop\n")
     expect outcome.exit_code == 2 and outcome.stdout == "" and outcome.stderr.contains(`{path}`)
   })
@@ -723,8 +706,7 @@ test "formats with home and the total are refused or printed as the model says" 
     home: if rng.below(4) > 0 { "K1H" } else { none },
   }
 
-  with_tool(() => {
-    write_file("net", setup.network_file())
+  with_tool(setup.network_file(), () => {
     for _ in 0..16 {
       gap = if rng.below(4) > 0 { " " } else { "" }
       format =
@@ -744,19 +726,19 @@ test "formats with home and the total are refused or printed as the model says" 
 
 test "the printed total is the last review's, and the format changes nothing else" (run: Run)
     with scenarios {
-  input = run.entries.map(entry => "{run.line(entry)}\n").join("")
-  with_tool(() => {
-    write_file("net", run.network_file() + "home n0call")
+  with_tool(run.network_file() + "home n0call", () => {
     for name in ["plain", "formatted"] { write_file(name, Model {}.history_file()) }
-    var expected = run_command("net --history plain", input: input)
+    var expected = run_command("net --history plain", input: run.input())
     if expected.exit_code == 0 {
       row = expected.stderr.lines().last_where(line => line.starts_with("  Hops:"))
         else panic("a path is reviewed")
       expected.stdout = "{row.words().list()[1]} N0CALL {expected.stdout}"
     }
 
-    expect run_command(`net --history formatted --format '{hops} {home} {path}'`, input: input)
-      == expected
+    expect run_command(
+      `net --history formatted --format '{hops} {home} {path}'`,
+      input: run.input(),
+    ) == expected
     expect read_file("formatted") == read_file("plain")
   })
 }
@@ -805,8 +787,7 @@ test "at a terminal, a path is printed only once it's confirmed" with scenarios 
 
 test "at a terminal, the question has only the hops, and a no leaves no stale total"
     with scenarios {
-  with_tool(() => {
-    write_file("net", home_network)
+  with_tool(home_network, () => {
     app = start_at_terminal(`net --history past --format '{home}>{path} {hops}'`)
     press(app, "hilltop\r\r", "Save and use HILLTOP? [y/n]")
     press(app, "n\r", "hop>")
@@ -892,8 +873,7 @@ test "at a terminal, mistakes can be put right" with scenarios {
 }
 
 test "at a terminal, a route can be completed, edited, saved and recalled" with scenarios {
-  with_tool(() => {
-    write_file("net", coverage_network)
+  with_tool(coverage_network, () => {
     app = start_at_terminal("net --history past")
     press(app, "/route g0\t", "hop> /route G0FAR")
     press(app, "\r", "Relayed by:  HILLTOP W2XYZ VE3AA\nhop>")
@@ -957,12 +937,9 @@ test "the network file is never used as the history" with scenarios {
   })
 }
 
-const car_network = "# The car.\nstation K9CAR\n  Ceiling 2 # most\nalias WIDE2\n"
-
 test "another network file is refused as the history, and still works" with scenarios {
   (options, name) = each(("--history car", "car"), ("", default_history))
-  with_tool(() => {
-    write_file("net", example_network)
+  with_tool(example_network, () => {
     write_file(name, car_network)
 
     // The input stays open and empty, so the refusal has to come before any entry is read.
@@ -1013,8 +990,7 @@ test "a text file is taken as the history unless it has a ceiling line, and then
 }
 
 test "a history is refused even if its ceiling line was saved as a path" with scenarios {
-  with_tool(() => {
-    write_file("net", "ceiling 2\nstation CEILING\nstation 7")
+  with_tool("ceiling 2\nstation CEILING\nstation 7", () => {
     saved = run_command("net --history past", input: "ceiling 7")
     expect saved.exit_code == 0 and saved.stdout == "CEILING,7\n"
 
@@ -1025,8 +1001,7 @@ test "a history is refused even if its ceiling line was saved as a path" with sc
 }
 
 test "a history may have paths through a station named CEILING" with scenarios {
-  with_tool(() => {
-    write_file("net", concat([example_network, "station CEILING\n"]))
+  with_tool(concat([example_network, "station CEILING\n"]), () => {
     write_file("past", "CEILING\nCEILING AREA-2\nHILLTOP\n")
     outcome = run_command("net --history past", input: "/recall 2\nw2xyz\n")
     expect outcome.exit_code == 0 and outcome.stdout == "CEILING,AREA-2,W2XYZ\n"
@@ -1042,8 +1017,7 @@ test "a path that can't be saved is still printed, but that's an error" with sce
 }
 
 test "with /dev/null as the history, a path is printed with no complaint" with scenarios {
-  with_tool(() => {
-    write_file("net", example_network)
+  with_tool(example_network, () => {
     expect run_command("net --history /dev/null", input: "hilltop wide2-2\n") == CommandResult {
       stdout: "HILLTOP,WIDE2-2\n",
       stderr: "  Path:        HILLTOP WIDE2-2\n  Hops:        3 of 7\n  Reaches:     HILLTOP\n",
@@ -1053,12 +1027,10 @@ test "with /dev/null as the history, a path is printed with no complaint" with s
 
 test "without a history, a run is like one with an empty history, but saves nothing" (run: Run)
     with scenarios {
-  input = run.entries.map(entry => "{run.line(entry)}\n").join("")
-  with_tool(() => {
-    write_file("net", run.network_file())
+  with_tool(run.network_file(), () => {
     write_file(default_history, "RELAY\n")
-    expect run_command("net --history /dev/null", input: input)
-      == run_command("net --history fresh", input: input)
+    expect run_command("net --history /dev/null", input: run.input())
+      == run_command("net --history fresh", input: run.input())
     expect read_file(default_history) == "RELAY\n"
   })
 }
@@ -1192,8 +1164,7 @@ test "a pasted path of several lines is one entry, and confirms nothing" with sc
 
 test "a path that's longer than the screen is recalled whole" with scenarios {
   hops = List.filled_by(500, number => "K{number}AB")
-  with_tool(() => {
-    write_file("net", "ceiling 500")
+  with_tool("ceiling 500", () => {
     write_file("past", hops.join(" "))
     app = start_at_terminal("net --history past")
     exchange(app, "\u{1b}[A", "500 of 500\n", "hop>")
@@ -1203,7 +1174,7 @@ test "a path that's longer than the screen is recalled whole" with scenarios {
 }
 
 test "the history is under XDG_STATE_HOME, or else HOME, and one of them is needed" with scenarios {
-  scenarios.run(main, autostart: false, files: [("net", network_file)], () => {
+  scenarios.run(main, autostart: false, files: [("net", small_network)], () => {
     expect run_command("HOME=/home/op XDG_STATE_HOME=/state net", input: "RELAY").exit_code == 0
     expect read_file("/state/relay-path/history") == "RELAY\n"
     expect read_file(default_history) is none

@@ -59,6 +59,9 @@ pub fn Run.line(self, entry: Entry) -> Text {
   if @is_lower_case { line.lower_ascii() } else { line }
 }
 
+// All the entries, as they're piped in.
+pub fn Run.input(self) -> Text { @entries.map(entry => "{@line(entry)}\n").join("") }
+
 pub fn joined(words: [Word], gap: Str) -> Text { words.map(word => word.text).join(gap) }
 
 pub type Response = shown(Text) | refused(Text) | finished
