@@ -54,6 +54,40 @@ fn with_tool(net: [u8] = small_network, scene: fn()) {
   scenarios.run(main, autostart: false, settings: ["HOME=/home/op"], files: [("net", net)], scene)
 }
 
+// Pipes the input in, with the file `past` as the history.
+fn pipe(input: [u8], options: Str = "") -> CommandResult {
+  run_command("net --history past {options}", input: input)
+}
+
+// The input stays open and empty, so the run has to end before any entry is read.
+fn run_without_entries(arguments: Str) -> CommandResult {
+  process = start_command(arguments)
+  exit_code = process.wait_for_exit(1m) else panic("the run is waiting for an entry")
+  CommandResult { exit_code, stdout: process.stdout(), stderr: process.stderr() }
+}
+
+// How a run ends if an option or a file can't be used.
+fn refusal(message: Str) -> CommandResult {
+  CommandResult { exit_code: 2, stderr: "relay-path: {message}\n" }
+}
+
+fn expect_path(outcome: CommandResult, line: Str, exit_code: Int = 0) {
+  expect outcome.exit_code == exit_code and outcome.stdout == "{line}\n"
+}
+
+fn expect_no_path(outcome: CommandResult, exit_code: Int) {
+  expect outcome.exit_code == exit_code and outcome.stdout == ""
+}
+
+fn expect_last_messages(outcome: CommandResult, lines: [Str]) {
+  expect outcome.stderr.lines().last_items(lines.size) == lines
+}
+
+fn expect_options_refused(options: Str, message: Str) {
+  expect run_without_entries("net --history past {options}") == refusal(message)
+  expect read_file("past") is none
+}
+
 test "each entry is reviewed, and only the path goes to standard output" with scenarios {
   with_tool(() => {
     expect run_command("net", input: "k1abc-7\r\nAREA-3") == CommandResult {
@@ -71,48 +105,55 @@ test "the README's piped example works on the example network" with scenarios {
   })
 }
 
-// Pipes the entries in on the second example network, and looks at how the messages end.
-fn expect_with_home(input: Str, exit_code: Int, output: Str, ending: [Str]) {
+test "with a home, the review shows where an alias really goes" with scenarios {
   with_tool(coverage_network, () => {
-    outcome = run_command("net --history past", input: input)
-    expect outcome.exit_code == exit_code and outcome.stdout == output
-    expect outcome.stderr.lines().last_items(ending.size) == ending
+    outcome = pipe("wide2-3\n")
+    expect_path(outcome, "WIDE2-3")
+    expect_last_messages(outcome, [
+      "  Path:        WIDE2-3",
+      "  Hops:        3 of 3",
+      "  Reaches:     HILLTOP K1ABC-7 K9CAR N3QRP-1 VE3AA W2XYZ",
+      "  Relayed by:  HILLTOP K1ABC-7 N3QRP-1",
+      "  Dies at:     WIDE2-3, as nobody relays hop 3",
+    ])
   })
 }
 
-test "with a home, the review shows where an alias really goes" with scenarios {
-  expect_with_home("wide2-3\n", 0, "WIDE2-3\n", [
-    "  Path:        WIDE2-3",
-    "  Hops:        3 of 3",
-    "  Reaches:     HILLTOP K1ABC-7 K9CAR N3QRP-1 VE3AA W2XYZ",
-    "  Relayed by:  HILLTOP K1ABC-7 N3QRP-1",
-    "  Dies at:     WIDE2-3, as nobody relays hop 3",
-  ])
-}
-
 test "a path that dies is still accepted" with scenarios {
-  expect_with_home("k9car ve3aa\n", 0, "K9CAR,VE3AA\n", [
-    "  Reaches:     HILLTOP K1ABC-7 K9CAR",
-    "  Relayed by:  none",
-    "  Dies at:     K9CAR, as nobody relays hop 1",
-  ])
+  with_tool(coverage_network, () => {
+    outcome = pipe("k9car ve3aa\n")
+    expect_path(outcome, "K9CAR,VE3AA")
+    expect_last_messages(outcome, [
+      "  Reaches:     HILLTOP K1ABC-7 K9CAR",
+      "  Relayed by:  none",
+      "  Dies at:     K9CAR, as nobody relays hop 1",
+    ])
+  })
 }
 
 test "a station that's flagged isn't listed as reached, though it hears a relay" with scenarios {
-  expect_with_home("area area-0 w2xyz\n", 1, "", [
-    "  Reaches:     HILLTOP K1ABC-7 K9CAR",
-    "  Relayed by:  HILLTOP",
-    "  Stops at:    AREA-0, which has run out",
-    "  UNREACHABLE: W2XYZ",
-    "The path is refused: it has a station after an alias that has run out.",
-  ])
+  with_tool(coverage_network, () => {
+    outcome = pipe("area area-0 w2xyz\n")
+    expect_no_path(outcome, 1)
+    expect_last_messages(outcome, [
+      "  Reaches:     HILLTOP K1ABC-7 K9CAR",
+      "  Relayed by:  HILLTOP",
+      "  Stops at:    AREA-0, which has run out",
+      "  UNREACHABLE: W2XYZ",
+      "The path is refused: it has a station after an alias that has run out.",
+    ])
+  })
 }
 
 test "a route takes the place of the path" with scenarios {
-  expect_with_home("area-1\n/route g0far\n", 0, "HILLTOP,W2XYZ,VE3AA\n", [
-    "  Reaches:     G0FAR HILLTOP K1ABC-7 K9CAR VE3AA W2XYZ",
-    "  Relayed by:  HILLTOP W2XYZ VE3AA",
-  ])
+  with_tool(coverage_network, () => {
+    outcome = pipe("area-1\n/route g0far\n")
+    expect_path(outcome, "HILLTOP,W2XYZ,VE3AA")
+    expect_last_messages(outcome, [
+      "  Reaches:     G0FAR HILLTOP K1ABC-7 K9CAR VE3AA W2XYZ",
+      "  Relayed by:  HILLTOP W2XYZ VE3AA",
+    ])
+  })
 }
 
 test "a route that can't be made ends a piped run" with scenarios {
@@ -121,7 +162,11 @@ test "a route that can't be made ends a piped run" with scenarios {
     ("/route w1out\n", "No path reaches W1OUT."),
     ("hilltop\n/route k1abc-7\n", "K1ABC-7 hears you directly."),
   )
-  expect_with_home(input, 1, "", [message])
+  with_tool(coverage_network, () => {
+    outcome = pipe(input)
+    expect_no_path(outcome, 1)
+    expect_last_messages(outcome, [message])
+  })
 }
 
 test "a script with a mistake in it gets no path" with scenarios {
@@ -296,12 +341,10 @@ test "a network file with a line after a bare carriage return is refused" with s
 }
 
 test "a carriage return may come among the blanks at the end of a line" with scenarios {
-  expect_line(
-    "ceiling 3 # most\r\nalias SS1N # state\r \r\nstation W2XYZ\r",
-    `--format '{path} ({hops})'`,
-    "ss1n-2 w2xyz\n",
-    "SS1N-2,W2XYZ (3)",
-  )
+  with_tool("ceiling 3 # most\r\nalias SS1N # state\r \r\nstation W2XYZ\r", () => {
+    outcome = pipe("ss1n-2 w2xyz\n", `--format '{path} ({hops})'`)
+    expect_path(outcome, "SS1N-2,W2XYZ (3)")
+  })
 }
 
 test "a path that can't be printed is an error" with scenarios {
@@ -330,35 +373,31 @@ test "a format that would lose the hops, or run them together, is refused" with 
   })
 }
 
-// The input stays open and empty, so the refusal has to come before any entry is read.
-fn expect_refusal(options: Str, message: Str, net: [u8] = example_network) {
-  with_tool(net, () => {
-    process = start_command("net --history past {options}")
-    expect process.wait_for_exit(1m) == 2
-    expect process.stderr() == "relay-path: {message}\n"
-    expect process.stdout() == "" and read_file("past") is none
-  })
-}
-
 test "a format that would repeat the hops is refused" with scenarios {
   format = each(`{path},{path}`, `{path}{path}`, `{path} {path} {path}`)
-  expect_refusal("--format '{format}'", `--format: can't have {path} more than once`)
+  with_tool(example_network, () => {
+    expect_options_refused("--format '{format}'", `--format: can't have {path} more than once`)
+  })
 }
 
 test "a format that would run into a hop is refused" with scenarios {
   edge = each("0", "x", "Z", "-")
-  expect_refusal(
-    each("--format '\{path}{edge}'", "--format ' {edge}\{path}'"),
-    `--format: can't have a letter, a digit or a dash next to {path}`,
-  )
+  with_tool(example_network, () => {
+    expect_options_refused(
+      each("--format '\{path}{edge}'", "--format ' {edge}\{path}'"),
+      `--format: can't have a letter, a digit or a dash next to {path}`,
+    )
+  })
 }
 
 test "a separator that would run into a hop is refused" with scenarios {
   edge = each("0", "x", "Z", "-")
-  expect_refusal(
-    each("--separator={edge},", "--separator=,{edge}", "--separator={edge}"),
-    "--separator: can't begin or end with a letter, a digit or a dash",
-  )
+  with_tool(example_network, () => {
+    expect_options_refused(
+      each("--separator={edge},", "--separator=,{edge}", "--separator={edge}"),
+      "--separator: can't begin or end with a letter, a digit or a dash",
+    )
+  })
 }
 
 test "a format or separator that names an alias is refused" with scenarios {
@@ -370,7 +409,9 @@ test "a format or separator that names an alias is refused" with scenarios {
     ("--separator", ",N0CALL-relay,", "RELAY"),
     ("--separator", "relay", "RELAY"),
   )
-  expect_refusal("{option} '{text}'", "{option}: can't name the alias {alias}")
+  with_tool(example_network, () => {
+    expect_options_refused("{option} '{text}'", "{option}: can't name the alias {alias}")
+  })
 }
 
 // How these bytes are written in a test's command line.
@@ -386,7 +427,9 @@ test "a format or separator that isn't UTF-8, or is read as if it weren't, is re
     ("--format", argument(concat(["Gr", [0xfc, 0xdf], `e via {path}`]))),
     ("--format", argument(concat(["Gr", [0xfc, 0xdf], "e"]))),
   )
-  expect_refusal("{option} '{text}'", "{option}: {not_utf8}")
+  with_tool(example_network, () => {
+    expect_options_refused("{option} '{text}'", "{option}: {not_utf8}")
+  })
 }
 
 // Good UTF-8, up to each end of the range that's refused.
@@ -438,12 +481,10 @@ test "whatever bytes a format or separator has, they're printed exactly or refus
 }
 
 test "a format and separator in UTF-8 are printed as they were given" with scenarios {
-  expect_line(
-    homeless_network,
-    `--format 'Grüße via {path}' --separator ·`,
-    "hilltop w2xyz\n",
-    "Grüße via HILLTOP·W2XYZ",
-  )
+  with_tool(homeless_network, () => {
+    outcome = pipe("hilltop w2xyz\n", `--format 'Grüße via {path}' --separator ·`)
+    expect_path(outcome, "Grüße via HILLTOP·W2XYZ")
+  })
 }
 
 test "a format may have callsigns, and words that only resemble an alias" with scenarios {
@@ -457,20 +498,11 @@ test "a format may have callsigns, and words that only resemble an alias" with s
   })
 }
 
-fn expect_line(net: Str, options: Str, input: Str, line: Str) {
-  with_tool(net, () => {
-    outcome = run_command("net --history past {options}", input: input)
-    expect outcome.exit_code == 0 and outcome.stdout == "{line}\n"
-  })
-}
-
 test "home's callsign is printed in capitals, wherever the format asks for it" with scenarios {
-  expect_line(
-    home_network,
-    `--format '{home}-9>APRS,{path} DE {home}'`,
-    "hilltop wide2-2\n",
-    "N0CALL-9>APRS,HILLTOP,WIDE2-2 DE N0CALL",
-  )
+  with_tool(home_network, () => {
+    outcome = pipe("hilltop wide2-2\n", `--format '{home}-9>APRS,{path} DE {home}'`)
+    expect_path(outcome, "N0CALL-9>APRS,HILLTOP,WIDE2-2 DE N0CALL")
+  })
 }
 
 test "the hop total is printed, for a path that's typed and for one that's recalled"
@@ -490,30 +522,32 @@ test "the hop total is printed, for a path that's typed and for one that's recal
 }
 
 test "the total needs no home, and is in plain digits" with scenarios {
-  expect_line(
-    homeless_network,
-    `--format 'TTL{hops} VIA {path}' --separator ' '`,
-    "k1abc-7 area wide2-9 area-0\n",
-    "TTL11 VIA K1ABC-7 AREA WIDE2-9 AREA-0",
-  )
-  expect_line(homeless_network, `--format '{path} ({hops} hops)'`, "area-0\n", "AREA-0 (0 hops)")
+  with_tool(homeless_network, () => {
+    outcome =
+      pipe("k1abc-7 area wide2-9 area-0\n", `--format 'TTL{hops} VIA {path}' --separator ' '`)
+    expect_path(outcome, "TTL11 VIA K1ABC-7 AREA WIDE2-9 AREA-0")
+  })
+
+  with_tool(homeless_network, () => {
+    outcome = pipe("area-0\n", `--format '{path} ({hops} hops)'`)
+    expect_path(outcome, "AREA-0 (0 hops)")
+  })
 
   most = "{Int.max_value()}"
-  expect_line(
-    "ceiling {most}\nalias AREA",
-    `--format '{hops} {path}'`,
-    "area-{most}",
-    "{most} AREA-{most}",
-  )
+  with_tool("ceiling {most}\nalias AREA", () => {
+    outcome = pipe("area-{most}", `--format '{hops} {path}'`)
+    expect_path(outcome, "{most} AREA-{most}")
+  })
 }
 
 test "the total is that of the finished path, after a route and an undo" with scenarios {
-  expect_line(
-    home_network,
-    `--format '{hops}: {home}-9 VIA {path} DE {home} [{hops}]'`,
-    "area-7\n/route g0far\narea-3\n/undo\n",
-    "2: N0CALL-9 VIA HILLTOP,W2XYZ DE N0CALL [2]",
-  )
+  with_tool(home_network, () => {
+    outcome = pipe(
+      "area-7\n/route g0far\narea-3\n/undo\n",
+      `--format '{hops}: {home}-9 VIA {path} DE {home} [{hops}]'`,
+    )
+    expect_path(outcome, "2: N0CALL-9 VIA HILLTOP,W2XYZ DE N0CALL [2]")
+  })
 }
 
 test "a format with home and the total still needs its path" with scenarios {
@@ -530,55 +564,55 @@ test "the help mentions each placeholder" with scenarios {
 }
 
 test "other braces, and placeholders in the separator, are printed as they stand" with scenarios {
-  expect_line(
-    home_network,
-    `--format '{HOME} {Hops} {to} {home}: {path}' --separator ' {hops}{home} '`,
-    "hilltop w2xyz\n",
-    `{HOME} {Hops} {to} N0CALL: HILLTOP {hops}{home} W2XYZ`,
-  )
+  with_tool(home_network, () => {
+    outcome = pipe(
+      "hilltop w2xyz\n",
+      `--format '{HOME} {Hops} {to} {home}: {path}' --separator ' {hops}{home} '`,
+    )
+    expect_path(outcome, `{HOME} {Hops} {to} N0CALL: HILLTOP {hops}{home} W2XYZ`)
+  })
 }
 
 test "filling in one placeholder never makes another" with scenarios {
-  expect_line(
-    "{homeless_network}home hops",
-    `--format '{{home}} {{hops}} {{path}}'`,
-    "hilltop",
-    `{HOPS} {1} {HILLTOP}`,
-  )
+  with_tool("{homeless_network}home hops", () => {
+    outcome = pipe("hilltop", `--format '{{home}} {{hops}} {{path}}'`)
+    expect_path(outcome, `{HOPS} {1} {HILLTOP}`)
+  })
 }
 
 test "what's printed as it stands needs no home" with scenarios {
-  expect_line(
-    homeless_network,
-    `--format '{HOME} {path}' --separator '{home}'`,
-    "hilltop w2xyz\n",
-    `{HOME} HILLTOP{home}W2XYZ`,
-  )
+  with_tool(homeless_network, () => {
+    outcome = pipe("hilltop w2xyz\n", `--format '{HOME} {path}' --separator '{home}'`)
+    expect_path(outcome, `{HOME} HILLTOP{home}W2XYZ`)
+  })
 }
 
 test "a format that asks for home is refused if there's none" with scenarios {
-  expect_refusal(
-    "--format '{each(`{home}>APRS,{path}`, `{path} {home}`, `{home}{path}{path}`)}'",
-    `--format: {home} needs a home line in the network file`,
-    homeless_network,
-  )
+  with_tool(homeless_network, () => {
+    expect_options_refused(
+      "--format '{each(`{home}>APRS,{path}`, `{path} {home}`, `{home}{path}{path}`)}'",
+      `--format: {home} needs a home line in the network file`,
+    )
+  })
 }
 
 test "a placeholder that would run into a hop is refused" with scenarios {
   placeholder = each(`{home}`, `{hops}`)
-  expect_refusal(
-    each("--format '\{path}{placeholder}'", "--format '{placeholder}\{path}'"),
-    `--format: can't have a letter, a digit or a dash next to {path}`,
-    home_network,
-  )
+  with_tool(home_network, () => {
+    expect_options_refused(
+      each("--format '\{path}{placeholder}'", "--format '{placeholder}\{path}'"),
+      `--format: can't have a letter, a digit or a dash next to {path}`,
+    )
+  })
 }
 
 test "a format that home would make into an alias is refused" with scenarios {
-  expect_refusal(
-    each(`--format '{home}2-2,{path}'`, `--format '{path},{home}2'`),
-    "--format: can't name the alias WIDE2",
-    "{homeless_network}home wide",
-  )
+  with_tool("{homeless_network}home wide", () => {
+    expect_options_refused(
+      each(`--format '{home}2-2,{path}'`, `--format '{path},{home}2'`),
+      "--format: can't name the alias WIDE2",
+    )
+  })
 }
 
 test "a format that some total would make into an alias is refused" with scenarios {
@@ -590,38 +624,36 @@ test "a format that some total would make into an alias is refused" with scenari
     (`{path} {hops}X{hops}`, "7X7", 7),
     (`{home}{hops} {path}`, "N0CALL3", 3),
   )
-  expect_refusal(
-    "--format '{format}'",
-    "--format: can't name the alias {alias}, as it would when \{hops} is {total}",
-    "{home_network}alias {alias}",
-  )
+  with_tool("{home_network}alias {alias}", () => {
+    expect_options_refused(
+      "--format '{format}'",
+      "--format: can't name the alias {alias}, as it would when \{hops} is {total}",
+    )
+  })
 }
 
 test "even the highest total can't make an alias" with scenarios {
   most = Int.max_value()
-  expect_refusal(
-    `--format 'Z{hops} {path}'`,
-    "--format: can't name the alias Z{most}, as it would when \{hops} is {most}",
-    "ceiling {most}\nalias Z{most}",
-  )
+  with_tool("ceiling {most}\nalias Z{most}", () => {
+    expect_options_refused(
+      `--format 'Z{hops} {path}'`,
+      "--format: can't name the alias Z{most}, as it would when \{hops} is {most}",
+    )
+  })
 }
 
 test "a format is taken if no total within the ceiling makes it an alias" with scenarios {
-  expect_line(
-    "{homeless_network}alias {each("Z13Z13", "Z02Z02", "Z1Z2", "Z")}",
-    `--format 'Z{hops}Z{hops} {path}'`,
-    "area-2",
-    "Z2Z2 AREA-2",
-  )
+  with_tool("{homeless_network}alias {each("Z13Z13", "Z02Z02", "Z1Z2", "Z")}", () => {
+    outcome = pipe("area-2", `--format 'Z{hops}Z{hops} {path}'`)
+    expect_path(outcome, "Z2Z2 AREA-2")
+  })
 }
 
 test "a placeholder's own name isn't taken for an alias" with scenarios {
-  expect_line(
-    "{home_network}alias HOME\nalias HOPS",
-    `--format '{home} {path} {hops}'`,
-    "home-2",
-    "N0CALL HOME-2 2",
-  )
+  with_tool("{home_network}alias HOME\nalias HOPS", () => {
+    outcome = pipe("home-2", `--format '{home} {path} {hops}'`)
+    expect_path(outcome, "N0CALL HOME-2 2")
+  })
 }
 
 // None of these spells a station of the path, so any that's in the line came from the path.
