@@ -101,7 +101,7 @@ test "each entry is reviewed, and only the path goes to standard output" with sc
 test "the README's piped example works on the example network" with scenarios {
   with_tool(example_network, () => {
     outcome = run_command(`net --format 'UNPROTO APRS VIA {path}'`, input: "hilltop wide2-2\n")
-    expect outcome.exit_code == 0 and outcome.stdout == "UNPROTO APRS VIA HILLTOP,WIDE2-2\n"
+    expect_path(outcome, "UNPROTO APRS VIA HILLTOP,WIDE2-2")
   })
 }
 
@@ -173,7 +173,7 @@ test "a script with a mistake in it gets no path" with scenarios {
   input = each("", "W2XYZ\nARAE-2\nRELAY\n", "AREA-6\n", "AREA-0\nW2XYZ\n", "W2XYZ\n/quit\n")
   with_tool(() => {
     outcome = run_command("net", input: input)
-    expect outcome.exit_code == 1 and outcome.stdout == ""
+    expect_no_path(outcome, 1)
     expect read_file(default_history) is none
   })
 }
@@ -181,16 +181,16 @@ test "a script with a mistake in it gets no path" with scenarios {
 test "a stray empty line in a pipe loses no hops" with scenarios {
   input = each("HILLTOP\n\nWIDE2-2\n", "\nHILLTOP\n\n \t\nWIDE2-2\n\n/done\nAREA-1\n")
   with_tool(example_network, () => {
-    outcome = run_command("net --history past", input: input)
-    expect outcome.exit_code == 0 and outcome.stdout == "HILLTOP,WIDE2-2\n"
+    outcome = pipe(input)
+    expect_path(outcome, "HILLTOP,WIDE2-2")
     expect read_file("past") == "HILLTOP WIDE2-2\n"
   })
 }
 
 test "a stray empty line in a pipe hides no unreachable station" with scenarios {
   with_tool(() => {
-    outcome = run_command("net --history past", input: "area-0\n\nw2xyz\n")
-    expect outcome.exit_code == 1 and outcome.stdout == ""
+    outcome = pipe("area-0\n\nw2xyz\n")
+    expect_no_path(outcome, 1)
     expect outcome.stderr.contains("UNREACHABLE: W2XYZ") and read_file("past") is none
   })
 }
@@ -225,7 +225,7 @@ fn check_piped_run(run: Run, edit operator: Model) {
     }
   }
 
-  expect run_command("net --history past", input: run.input()) == expected
+  expect pipe(run.input()) == expected
 }
 
 // The runs share a history, and each has its own ceiling.
@@ -270,7 +270,7 @@ test "a route is the first path that the model finds by trying them all" (seed: 
       outcome = run_command("net", input: "/route {station}")
       match world.route(station) {
         :path(path) => {
-          expect outcome.exit_code == 0 and outcome.stdout == "{path.join(",")}\n"
+          expect_path(outcome, "{path.join(",")}")
           expect outcome.stderr.lines()[2..].join("\n") == world.rows(path).join("\n")
         }
         :mistake(message) => expect outcome == CommandResult { exit_code: 1, stderr: "{message}\n" }
@@ -305,13 +305,11 @@ test "blank lines change nothing in a piped run" (run: Run, strays: List<(u8, Bl
 test "a network file that can't be used is reported" with scenarios {
   with_tool(() => {
     write_file("bad", "hello")
-    expect run_command("gone")
-      == CommandResult { exit_code: 2, stderr: "relay-path: gone: no such file or folder\n" }
-    expect run_command("bad") == CommandResult {
-      exit_code: 2,
-      stderr: "relay-path: bad: line 1: expected ceiling NUMBER, alias NAME or station CALLSIGN, "
-        + "or a home, hears or repeater line\n",
-    }
+    expect run_command("gone") == refusal("gone: no such file or folder")
+    expect run_command("bad") == refusal(
+      "bad: line 1: expected ceiling NUMBER, alias NAME or station CALLSIGN, "
+        + "or a home, hears or repeater line"
+    )
   })
 }
 
@@ -319,10 +317,7 @@ test "a repeater for an alias that isn't listed refuses the file" with scenarios
   net = "ceiling 7\nhears HILLTOP N0CALL\nrepeater HILLTOP WIDE1\nalias WIDE2\nstation HILLTOP\n"
     + "home N0CALL\n"
   with_tool(net, () => {
-    expect run_command("net --history past", input: "hilltop\n") == CommandResult {
-      exit_code: 2,
-      stderr: "relay-path: net: line 3: WIDE1 isn't a listed alias\n",
-    }
+    expect pipe("hilltop\n") == refusal("net: line 3: WIDE1 isn't a listed alias")
   })
 }
 
@@ -332,18 +327,16 @@ test "a network file with a line after a bare carriage return is refused" with s
     ("ceiling 3\r\nstation W2XYZ\r\n# aliases\ralias SS1N\r\n", 3),
   )
   with_tool(net, () => {
-    expect run_command("net --history past", input: "ss1n-7\n") == CommandResult {
-      exit_code: 2,
-      stderr: "relay-path: net: line {number}: "
-        + "there's text after a carriage return, so end each line with LF or CRLF\n",
-    }
+    expect pipe("ss1n-7\n") == refusal(
+      "net: line {number}: "
+        + "there's text after a carriage return, so end each line with LF or CRLF"
+    )
   })
 }
 
 test "a carriage return may come among the blanks at the end of a line" with scenarios {
   with_tool("ceiling 3 # most\r\nalias SS1N # state\r \r\nstation W2XYZ\r", () => {
-    outcome = pipe("ss1n-2 w2xyz\n", `--format '{path} ({hops})'`)
-    expect_path(outcome, "SS1N-2,W2XYZ (3)")
+    expect_path(pipe("ss1n-2 w2xyz\n", `--format '{path} ({hops})'`), "SS1N-2,W2XYZ (3)")
   })
 }
 
@@ -360,7 +353,7 @@ test "a path that can't be printed is an error" with scenarios {
 test "the path is printed in the operator's format" with scenarios {
   with_tool(() => {
     outcome = run_command(`net --format 'C N0CALL V {path}' --separator ' '`, input: "W2XYZ,RELAY")
-    expect outcome.stdout == "C N0CALL V W2XYZ RELAY\n"
+    expect_path(outcome, "C N0CALL V W2XYZ RELAY")
   })
 }
 
@@ -473,8 +466,7 @@ test "whatever bytes a format or separator has, they're printed exactly or refus
       if given.utf8() is some(text) and not text.char_list().any(is_refused_character) {
         expect outcome.exit_code == 0 and outcome.stdout.bytes == line
       } else {
-        expect outcome
-          == CommandResult { exit_code: 2, stderr: "relay-path: {option}: {not_utf8}\n" }
+        expect outcome == refusal("{option}: {not_utf8}")
       }
     }
   )
@@ -489,11 +481,8 @@ test "a format and separator in UTF-8 are printed as they were given" with scena
 
 test "a format may have callsigns, and words that only resemble an alias" with scenarios {
   with_tool(concat([example_network, "alias PATH\n"]), () => {
-    outcome = run_command(
-      `net --history past --format 'N0CALL-9>APRS,{path}:AREAS' --separator ' via '`,
-      input: "hilltop path-2\n",
-    )
-    expect outcome.exit_code == 0 and outcome.stdout == "N0CALL-9>APRS,HILLTOP via PATH-2:AREAS\n"
+    outcome = pipe("hilltop path-2\n", `--format 'N0CALL-9>APRS,{path}:AREAS' --separator ' via '`)
+    expect_path(outcome, "N0CALL-9>APRS,HILLTOP via PATH-2:AREAS")
     expect read_file("past") == "HILLTOP PATH-2\n"
   })
 }
@@ -508,16 +497,12 @@ test "home's callsign is printed in capitals, wherever the format asks for it" w
 test "the hop total is printed, for a path that's typed and for one that's recalled"
     with scenarios {
   with_tool(home_network, () => {
-    typed = run_command(
-      `net --history past --format '{home}>APRS,{path} ({hops} hops)'`,
-      input: "hilltop wide2-2\n",
-    )
-    expect typed.exit_code == 0 and typed.stdout == "N0CALL>APRS,HILLTOP,WIDE2-2 (3 hops)\n"
+    typed = pipe("hilltop wide2-2\n", `--format '{home}>APRS,{path} ({hops} hops)'`)
+    expect_path(typed, "N0CALL>APRS,HILLTOP,WIDE2-2 (3 hops)")
     expect read_file("past") == "HILLTOP WIDE2-2\n"
 
-    recalled =
-      run_command(`net --history past --format '{path} = {hops}'`, input: "/recall 1\nw2xyz\n")
-    expect recalled.exit_code == 0 and recalled.stdout == "HILLTOP,WIDE2-2,W2XYZ = 4\n"
+    recalled = pipe("/recall 1\nw2xyz\n", `--format '{path} = {hops}'`)
+    expect_path(recalled, "HILLTOP,WIDE2-2,W2XYZ = 4")
   })
 }
 
@@ -529,14 +514,12 @@ test "the total needs no home, and is in plain digits" with scenarios {
   })
 
   with_tool(homeless_network, () => {
-    outcome = pipe("area-0\n", `--format '{path} ({hops} hops)'`)
-    expect_path(outcome, "AREA-0 (0 hops)")
+    expect_path(pipe("area-0\n", `--format '{path} ({hops} hops)'`), "AREA-0 (0 hops)")
   })
 
   most = "{Int.max_value()}"
   with_tool("ceiling {most}\nalias AREA", () => {
-    outcome = pipe("area-{most}", `--format '{hops} {path}'`)
-    expect_path(outcome, "{most} AREA-{most}")
+    expect_path(pipe("area-{most}", `--format '{hops} {path}'`), "{most} AREA-{most}")
   })
 }
 
@@ -552,8 +535,9 @@ test "the total is that of the finished path, after a route and an undo" with sc
 
 test "a format with home and the total still needs its path" with scenarios {
   with_tool(home_network, () => {
-    outcome = run_command(`net --history past --format '{home} {hops}'`, input: "hilltop\n")
-    expect outcome.exit_code == 2 and outcome.stdout == "" and outcome.stderr.contains(`{path}`)
+    outcome = pipe("hilltop\n", `--format '{home} {hops}'`)
+    expect_no_path(outcome, 2)
+    expect outcome.stderr.contains(`{path}`)
   })
 }
 
@@ -575,8 +559,7 @@ test "other braces, and placeholders in the separator, are printed as they stand
 
 test "filling in one placeholder never makes another" with scenarios {
   with_tool("{homeless_network}home hops", () => {
-    outcome = pipe("hilltop", `--format '{{home}} {{hops}} {{path}}'`)
-    expect_path(outcome, `{HOPS} {1} {HILLTOP}`)
+    expect_path(pipe("hilltop", `--format '{{home}} {{hops}} {{path}}'`), `{HOPS} {1} {HILLTOP}`)
   })
 }
 
@@ -644,15 +627,13 @@ test "even the highest total can't make an alias" with scenarios {
 
 test "a format is taken if no total within the ceiling makes it an alias" with scenarios {
   with_tool("{homeless_network}alias {each("Z13Z13", "Z02Z02", "Z1Z2", "Z")}", () => {
-    outcome = pipe("area-2", `--format 'Z{hops}Z{hops} {path}'`)
-    expect_path(outcome, "Z2Z2 AREA-2")
+    expect_path(pipe("area-2", `--format 'Z{hops}Z{hops} {path}'`), "Z2Z2 AREA-2")
   })
 }
 
 test "a placeholder's own name isn't taken for an alias" with scenarios {
   with_tool("{home_network}alias HOME\nalias HOPS", () => {
-    outcome = pipe("home-2", `--format '{home} {path} {hops}'`)
-    expect_path(outcome, "N0CALL HOME-2 2")
+    expect_path(pipe("home-2", `--format '{home} {path} {hops}'`), "N0CALL HOME-2 2")
   })
 }
 
@@ -700,7 +681,7 @@ test "whatever the format, a printed line reads back as the path" (
       expect outcome.exit_code == 0
       expect hops_in(outcome.stdout) == ["AREA-3", "W2XYZ", "RELAY"]
     } else {
-      expect outcome.exit_code == 2 and outcome.stdout == ""
+      expect_no_path(outcome, 2)
     }
   })
 }
@@ -746,11 +727,9 @@ test "formats with home and the total are refused or printed as the model says" 
       total = rng.below(ceiling + 1)
       outcome = run_command("net '--format={format}'", input: "area-{total}")
       if setup.allows_format(format, ",") {
-        expect outcome.exit_code == 0
-        expect outcome.stdout
-          == model.filled(format, "AREA-{total}", setup.home else "", total) + "\n"
+        expect_path(outcome, model.filled(format, "AREA-{total}", setup.home else "", total))
       } else {
-        expect outcome.exit_code == 2 and outcome.stdout == ""
+        expect_no_path(outcome, 2)
       }
     }
   })
@@ -912,7 +891,7 @@ test "at a terminal, a route can be completed, edited, saved and recalled" with 
     press(app, "/route w1out\r", "No path reaches W1OUT.\nhop>")
     press(app, "/undo\rarea\r\r", "Save and use HILLTOP W2XYZ AREA? [y/n]")
     expect_ending(app, "y\r", 0, "HILLTOP,W2XYZ,AREA\n")
-    expect run_command("net --history past", input: "/recall 1").stdout == "HILLTOP,W2XYZ,AREA\n"
+    expect_path(pipe("/recall 1"), "HILLTOP,W2XYZ,AREA")
   })
 }
 
@@ -940,8 +919,8 @@ test "Tab completes a hop, or lists the choices" with scenarios {
 
 test "neither /find nor Tab offers an alias with a malformed count" with scenarios {
   with_tool(() => {
-    outcome = run_command("net --history past", input: "/find ar-03\nrelay\n")
-    expect outcome.exit_code == 0 and outcome.stdout == "RELAY\n"
+    outcome = pipe("/find ar-03\nrelay\n")
+    expect_path(outcome, "RELAY")
     expect outcome.stderr.starts_with("Nothing matches.\n") and read_file("past") == "RELAY\n"
 
     app = start_at_terminal()
@@ -952,9 +931,7 @@ test "neither /find nor Tab offers an alias with a malformed count" with scenari
 test "each path is saved once, with the newest last" with scenarios {
   with_tool(() => {
     write_file("past", "AREA-1\nRELAY")
-    for input in ["w2xyz,area-2", "AREA-1"] {
-      expect run_command("net --history past", input: input).exit_code == 0
-    }
+    for input in ["w2xyz,area-2", "AREA-1"] { expect pipe(input).exit_code == 0 }
 
     expect read_file("past") == "RELAY\nW2XYZ AREA-2\nAREA-1\n"
   })
@@ -962,10 +939,8 @@ test "each path is saved once, with the newest last" with scenarios {
 
 test "the network file is never used as the history" with scenarios {
   with_tool(() => {
-    expect run_command("net --history ./net", input: "RELAY") == CommandResult {
-      exit_code: 2,
-      stderr: "relay-path: the history can't be kept in the network file\n",
-    }
+    expect run_command("net --history ./net", input: "RELAY")
+      == refusal("the history can't be kept in the network file")
   })
 }
 
@@ -974,15 +949,12 @@ test "another network file is refused as the history, and still works" with scen
   with_tool(example_network, () => {
     write_file(name, car_network)
 
-    // The input stays open and empty, so the refusal has to come before any entry is read.
-    process = start_command("net {options}")
-    expect process.wait_for_exit(1m) == 2 and process.stdout() == ""
-    expect process.stderr()
-      == "relay-path: {name}: it looks like a network file, since it has a ceiling line\n"
+    expect run_without_entries("net {options}")
+      == refusal("{name}: it looks like a network file, since it has a ceiling line")
     expect read_file(name) == car_network
 
     outcome = run_command("{name} --history past", input: "k9car wide2-1\n")
-    expect outcome.exit_code == 0 and outcome.stdout == "K9CAR,WIDE2-1\n"
+    expect_path(outcome, "K9CAR,WIDE2-1")
   })
 }
 
@@ -1011,22 +983,23 @@ test "a text file is taken as the history unless it has a ceiling line, and then
   text = each("", "\u{feff}") + lines.map(line => line.text).join("\n")
   with_tool(() => {
     write_file("past", text)
-    outcome = run_command("net --history past", input: "RELAY")
+    outcome = pipe("RELAY")
     if lines.any(line => line.is_ceiling) {
-      expect outcome.exit_code == 2 and outcome.stdout == "" and read_file("past") == text
+      expect_no_path(outcome, 2)
+      expect read_file("past") == text
       expect outcome.stderr.contains("past: it looks like a network file")
     } else {
-      expect outcome.exit_code == 0 and outcome.stdout == "RELAY\n"
+      expect_path(outcome, "RELAY")
     }
   })
 }
 
 test "a history is refused even if its ceiling line was saved as a path" with scenarios {
   with_tool("ceiling 2\nstation CEILING\nstation 7", () => {
-    saved = run_command("net --history past", input: "ceiling 7")
-    expect saved.exit_code == 0 and saved.stdout == "CEILING,7\n"
+    saved = pipe("ceiling 7")
+    expect_path(saved, "CEILING,7")
 
-    later = run_command("net --history past", input: "7")
+    later = pipe("7")
     expect later.exit_code == 2 and later.stderr.contains("looks like a network file")
     expect read_file("past") == "CEILING 7\n"
   })
@@ -1035,15 +1008,14 @@ test "a history is refused even if its ceiling line was saved as a path" with sc
 test "a history may have paths through a station named CEILING" with scenarios {
   with_tool(concat([example_network, "station CEILING\n"]), () => {
     write_file("past", "CEILING\nCEILING AREA-2\nHILLTOP\n")
-    outcome = run_command("net --history past", input: "/recall 2\nw2xyz\n")
-    expect outcome.exit_code == 0 and outcome.stdout == "CEILING,AREA-2,W2XYZ\n"
+    expect_path(pipe("/recall 2\nw2xyz\n"), "CEILING,AREA-2,W2XYZ")
   })
 }
 
 test "a path that can't be saved is still printed, but that's an error" with scenarios {
   with_tool(() => {
     outcome = run_command("net --history nowhere/past", input: "RELAY")
-    expect outcome.exit_code == 3 and outcome.stdout == "RELAY\n"
+    expect_path(outcome, "RELAY", exit_code: 3)
     expect outcome.stderr.contains("the path wasn't saved")
   })
 }
@@ -1075,7 +1047,7 @@ test "a path is still printed if the home folder is read-only" with scenarios {
     })
 
     outcome = run_command("net", input: "RELAY")
-    expect outcome.exit_code == 3 and outcome.stdout == "RELAY\n"
+    expect_path(outcome, "RELAY", exit_code: 3)
     expect outcome.stderr.contains("the path wasn't saved")
   })
 }
@@ -1108,8 +1080,8 @@ test "Up recalls the paths of earlier runs, and not this run's entries" with sce
 test "a history that isn't text is reported, and left alone" with scenarios {
   with_tool(() => {
     write_file("past", [0xff, '\n'])
-    outcome = run_command("net --history past", input: "RELAY")
-    expect outcome.exit_code == 2 and outcome.stdout == ""
+    outcome = pipe("RELAY")
+    expect_no_path(outcome, 2)
     expect scenarios.read_file_bytes("past") == [0xff, '\n']
   })
 }
@@ -1146,7 +1118,7 @@ test "runs that are open at once keep each other's paths" with scenarios {
     write_file("past", "AREA-1\n")
     first = start_confirming("net --history past", "RELAY")
     second = start_confirming("net --history past", "W2XYZ")
-    expect run_command("net --history past", input: "AREA-2").exit_code == 0
+    expect pipe("AREA-2").exit_code == 0
     expect_ending(second, "YES\r", 0, "W2XYZ\n")
     expect_ending(first, "y\r", 0, "RELAY\n")
     expect read_file("past") == "AREA-1\nAREA-2\nW2XYZ\nRELAY\n"
@@ -1176,7 +1148,7 @@ test "a history that was edited by hand keeps its lines, even those that can't b
     with scenarios {
   with_tool(() => {
     write_file("past", "\u{feff}w2xyz, area-1\r\nZONE-2\r\n\r\n \nRELAY")
-    expect run_command("net --history past", input: "/recall 3").stdout == "W2XYZ,AREA-1\n"
+    expect_path(pipe("/recall 3"), "W2XYZ,AREA-1")
     expect read_file("past") == "w2xyz, area-1\nZONE-2\n\n \nRELAY\nW2XYZ AREA-1\n"
   })
 }
