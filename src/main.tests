@@ -1,4 +1,5 @@
-// These tests run the real main on a simulated machine.
+// The sample networks and the helpers for whole runs of the real main, on a simulated machine. The
+// tests that use them are in runs/, with a file for each subject.
 import file_details
 import random
 import system
@@ -10,8 +11,8 @@ import server/scenarios {
 import ./home_model { World }
 import ./model { Model, Run, Runs, Setup }
 
-const example_network: [u8] = embed "../network.example"
-const coverage_network: [u8] = embed "../coverage.example"
+pub const example_network: [u8] = embed "../network.example"
+pub const coverage_network: [u8] = embed "../coverage.example"
 
 const small_network = """
   ceiling 5
@@ -22,7 +23,7 @@ const small_network = """
   station W2XYZ
   """
 
-const homeless_network = """
+pub const homeless_network = """
   ceiling 12
   alias AREA
   alias WIDE2
@@ -34,7 +35,7 @@ const homeless_network = """
   """
 
 // The same, with a home.
-const home_network: Text = homeless_network + """
+pub const home_network: Text = homeless_network + """
   home n0call
   repeater HILLTOP WIDE2
   repeater W2XYZ
@@ -45,47 +46,91 @@ const home_network: Text = homeless_network + """
   """
 
 // Another network's file, to name as the history by mistake.
-const car_network = "# The car.\nstation K9CAR\n  Ceiling 2 # most\nalias WIDE2\n"
+pub const car_network = "# The car.\nstation K9CAR\n  Ceiling 2 # most\nalias WIDE2\n"
 
-const default_history = "/home/op/.local/state/relay-path/history"
+pub const default_history = "/home/op/.local/state/relay-path/history"
 
 // Runs the scene on a machine that has this network in the file `net`.
-fn with_tool(net: [u8] = small_network, scene: fn()) {
-  scenarios.run(main, autostart: false, settings: ["HOME=/home/op"], files: [("net", net)], scene)
+pub fn with_tool(net: [u8] = small_network, has_home_variable: Bool = true, scene: fn()) {
+  settings: List<Str> = if has_home_variable { ["HOME=/home/op"] } else { [] }
+  scenarios.run(main, autostart: false, settings: settings, files: [("net", net)], scene)
 }
 
 // Pipes the input in, with the file `past` as the history.
-fn pipe(input: [u8], options: Str = "") -> CommandResult {
+pub fn pipe(input: [u8], options: Str = "") -> CommandResult {
   run_command("net --history past {options}", input: input)
 }
 
 // The input stays open and empty, so the run has to end before any entry is read.
-fn run_without_entries(arguments: Str) -> CommandResult {
+pub fn run_without_entries(arguments: Str) -> CommandResult {
   process = start_command(arguments)
   exit_code = process.wait_for_exit(1m) else panic("the run is waiting for an entry")
   CommandResult { exit_code, stdout: process.stdout(), stderr: process.stderr() }
 }
 
 // How a run ends if an option or a file can't be used.
-fn refusal(message: Str) -> CommandResult {
+pub fn refusal(message: Str) -> CommandResult {
   CommandResult { exit_code: 2, stderr: "relay-path: {message}\n" }
 }
 
-fn expect_path(outcome: CommandResult, line: Str, exit_code: Int = 0) {
+pub fn expect_path(outcome: CommandResult, line: Str, exit_code: Int = 0) {
   expect outcome.exit_code == exit_code and outcome.stdout == "{line}\n"
 }
 
-fn expect_no_path(outcome: CommandResult, exit_code: Int) {
+pub fn expect_no_path(outcome: CommandResult, exit_code: Int) {
   expect outcome.exit_code == exit_code and outcome.stdout == ""
 }
 
-fn expect_last_messages(outcome: CommandResult, lines: [Str]) {
+pub fn expect_last_messages(outcome: CommandResult, lines: [Str]) {
   expect outcome.stderr.lines().last_items(lines.size) == lines
 }
 
-fn expect_options_refused(options: Str, message: Str) {
+pub fn expect_options_refused(options: Str, message: Str) {
   expect run_without_entries("net --history past {options}") == refusal(message)
   expect read_file("past") is none
+}
+
+// Standard output is a pipe, as it is in `path=$(relay-path net)`.
+pub fn start_at_terminal(arguments: Str = "net") -> HostProcess {
+  app = start_command(arguments, has_piped_output: true, has_terminal: true)
+  press(app, "", "hop>")
+  app
+}
+
+fn screen(app: HostProcess) -> Text {
+  var pane = tui.Pane.new(80, 24, 0)
+  _ = pane.push(app.terminal_output().bytes)
+  pane.frame(0).text().lines().map(line => line.trim_end()).join("\n").trim_end()
+}
+
+// Types the keys, and waits for the text on the screen to end as expected.
+pub fn press(app: HostProcess, keys: Str, expected: Str) {
+  app.type_text(keys)
+  _ = becomes_true(1s, () => screen(app).ends_with(expected))
+  expect screen(app).last_bytes(expected.size) == expected
+}
+
+// Types a line, and waits for the reply and the next question.
+pub fn exchange(app: HostProcess, line: Str, reply: Str, question: Str) {
+  start = app.terminal_output().size
+  app.type_text("{line}\r")
+  expect becomes_true(1s, () => {
+    fresh = app.terminal_output()[start..].replace("\r\n", "\n")
+    fresh.find_last_bytes(question) is some(at) and fresh[..at].contains(reply)
+  })
+}
+
+pub fn start_confirming(arguments: Str, path: Str) -> HostProcess {
+  app = start_at_terminal(arguments)
+  exchange(app, path, "Reaches:", "hop>")
+  exchange(app, "", "", "[y/n]")
+  app
+}
+
+pub fn expect_ending(app: HostProcess, keys: Str, exit_code: Int, output: Str) {
+  app.type_text(keys)
+  expect app.wait_for_exit(1s) == exit_code
+  expect app.stdout() == output
 }
 
 test "each entry is reviewed, and only the path goes to standard output" with scenarios {
@@ -754,48 +799,6 @@ test "the printed total is the last review's, and the format changes nothing els
   })
 }
 
-// Standard output is a pipe, as it is in `path=$(relay-path net)`.
-fn start_at_terminal(arguments: Str = "net") -> HostProcess {
-  app = start_command(arguments, has_piped_output: true, has_terminal: true)
-  press(app, "", "hop>")
-  app
-}
-
-fn screen(app: HostProcess) -> Text {
-  var pane = tui.Pane.new(80, 24, 0)
-  _ = pane.push(app.terminal_output().bytes)
-  pane.frame(0).text().lines().map(line => line.trim_end()).join("\n").trim_end()
-}
-
-// Types the keys, and waits for the text on the screen to end as expected.
-fn press(app: HostProcess, keys: Str, expected: Str) {
-  app.type_text(keys)
-  _ = becomes_true(1s, () => screen(app).ends_with(expected))
-  expect screen(app).last_bytes(expected.size) == expected
-}
-
-fn expect_ending(app: HostProcess, keys: Str, exit_code: Int, output: Str) {
-  app.type_text(keys)
-  expect app.wait_for_exit(1s) == exit_code
-  expect app.stdout() == output
-}
-
-test "at a terminal, a path is printed only once it's confirmed" with scenarios {
-  arguments = each("net", "TERM=dumb net")
-  with_tool(() => {
-    app = start_at_terminal(arguments)
-    press(app, "w2xyz\r", "Reaches:     W2XYZ\nhop>")
-    press(app, "\r", "Save and use W2XYZ? [y/n]")
-    press(app, "n\r", "hop>")
-    press(app, "area-2\r", "3 of 5\n  Reaches:     W2XYZ\nhop>")
-    press(app, "\r", "Save and use W2XYZ AREA-2? [y/n]")
-    app.type_text("\r")
-    expect app.wait_for_exit(1s) is none
-    expect_ending(app, "y\r", 0, "W2XYZ,AREA-2\n")
-    expect read_file(default_history) == "W2XYZ AREA-2\n"
-  })
-}
-
 test "at a terminal, the question has only the hops, and a no leaves no stale total"
     with scenarios {
   with_tool(home_network, () => {
@@ -805,16 +808,6 @@ test "at a terminal, the question has only the hops, and a no leaves no stale to
     press(app, "wide2-2\r\r", "Save and use HILLTOP WIDE2-2? [y/n]")
     expect_ending(app, "y\r", 0, "N0CALL>HILLTOP,WIDE2-2 3\n")
     expect read_file("past") == "HILLTOP WIDE2-2\n"
-  })
-}
-
-// Types a line, and waits for the reply and the next question.
-fn exchange(app: HostProcess, line: Str, reply: Str, question: Str) {
-  start = app.terminal_output().size
-  app.type_text("{line}\r")
-  expect becomes_true(1s, () => {
-    fresh = app.terminal_output()[start..].replace("\r\n", "\n")
-    fresh.find_last_bytes(question) is some(at) and fresh[..at].contains(reply)
   })
 }
 
@@ -872,17 +865,6 @@ test "every run of three entries from a menu matches the model" with scenarios {
   })
 }
 
-test "at a terminal, mistakes can be put right" with scenarios {
-  with_tool(() => {
-    app = start_at_terminal()
-    press(app, "area-0 w2xyz-\r", "with no leading zero.\nhop> area-0 w2xyz-")
-    press(app, "\u{7f}\r", "UNREACHABLE: W2XYZ\nhop>")
-    press(app, "/done\r", "a station after an alias that has run out.\nhop>")
-    press(app, "/clear\rrelay\r\r", "Save and use RELAY? [y/n]")
-    expect_ending(app, "y\r", 0, "RELAY\n")
-  })
-}
-
 test "at a terminal, a route can be completed, edited, saved and recalled" with scenarios {
   with_tool(coverage_network, () => {
     app = start_at_terminal("net --history past")
@@ -892,39 +874,6 @@ test "at a terminal, a route can be completed, edited, saved and recalled" with 
     press(app, "/undo\rarea\r\r", "Save and use HILLTOP W2XYZ AREA? [y/n]")
     expect_ending(app, "y\r", 0, "HILLTOP,W2XYZ,AREA\n")
     expect_path(pipe("/recall 1"), "HILLTOP,W2XYZ,AREA")
-  })
-}
-
-test "Ctrl-C and Ctrl-D leave without a path, at either question" with scenarios {
-  key = each("\u{3}", "\u{4}")
-  is_confirming = each(false, true)
-  with_tool(() => {
-    app = start_at_terminal()
-    press(app, "w2xyz\r", "Reaches:     W2XYZ\nhop>")
-    if is_confirming { press(app, "\r", "[y/n]") }
-    expect_ending(app, key, 1, "")
-    expect read_file(default_history) is none
-  })
-}
-
-test "Tab completes a hop, or lists the choices" with scenarios {
-  with_tool(() => {
-    app = start_at_terminal()
-    press(app, "xz\t", "hop> W2XYZ")
-    press(app, " ar-2\t", "hop> W2XYZ AREA-2")
-    press(app, " abc\t", "hop> W2XYZ AREA-2 abc\n     K2ABC    K1ABC-7")
-    press(app, "\t\t\r\r", "Reaches:     W2XYZ K1ABC-7\nhop>")
-  })
-}
-
-test "neither /find nor Tab offers an alias with a malformed count" with scenarios {
-  with_tool(() => {
-    outcome = pipe("/find ar-03\nrelay\n")
-    expect_path(outcome, "RELAY")
-    expect outcome.stderr.starts_with("Nothing matches.\n") and read_file("past") == "RELAY\n"
-
-    app = start_at_terminal()
-    press(app, "ar-03\t ar-\t", "hop> ar-03 AREA-")
   })
 }
 
@@ -1063,44 +1012,12 @@ test "whatever fails, the history is the old one or the new one" with scenarios 
   })
 }
 
-test "Up recalls the paths of earlier runs, and not this run's entries" with scenarios {
-  with_tool(() => {
-    expect run_command("net", input: "/history").stderr.starts_with("There are no earlier paths.")
-    for input in ["W2XYZ AREA-2", "RELAY"] { _ = run_command("net", input: input) }
-
-    app = start_at_terminal()
-    press(app, "k2abc\r", "Reaches:     K2ABC\nhop>")
-    press(app, "\u{1b}[A", "hop> RELAY")
-    press(app, "\u{1b}[A", "hop> W2XYZ AREA-2")
-    press(app, "\r\r", "Save and use K2ABC W2XYZ AREA-2? [y/n]")
-    expect_ending(app, "y\r", 0, "K2ABC,W2XYZ,AREA-2\n")
-  })
-}
-
 test "a history that isn't text is reported, and left alone" with scenarios {
   with_tool(() => {
     write_file("past", [0xff, '\n'])
     outcome = pipe("RELAY")
     expect_no_path(outcome, 2)
     expect scenarios.read_file_bytes("past") == [0xff, '\n']
-  })
-}
-
-fn start_confirming(arguments: Str, path: Str) -> HostProcess {
-  app = start_at_terminal(arguments)
-  exchange(app, path, "Reaches:", "hop>")
-  exchange(app, "", "", "[y/n]")
-  app
-}
-
-test "only a yes confirms a path" with scenarios {
-  arguments = each("net", "TERM=dumb net")
-  answer = each("no", "N", "yy", "yes please", "1", "W2XYZ")
-  with_tool(() => {
-    app = start_confirming(arguments, "RELAY")
-    app.type_text("{answer}\r")
-    expect app.wait_for_exit(1s) is none
-    expect app.stdout() == "" and read_file(default_history) is none
   })
 }
 
@@ -1153,32 +1070,8 @@ test "a history that was edited by hand keeps its lines, even those that can't b
   })
 }
 
-test "a pasted path of several lines is one entry, and confirms nothing" with scenarios {
-  with_tool(() => {
-    app = start_at_terminal()
-    exchange(
-      app,
-      "\u{1b}[200~w2xyz\r\rarea-2\r\n\u{1b}[201~",
-      "Path:        W2XYZ AREA-2\n",
-      "hop>",
-    )
-    expect_ending(app, "/quit\r", 1, "")
-  })
-}
-
-test "a path that's longer than the screen is recalled whole" with scenarios {
-  hops = List.filled_by(500, number => "K{number}AB")
-  with_tool("ceiling 500", () => {
-    write_file("past", hops.join(" "))
-    app = start_at_terminal("net --history past")
-    exchange(app, "\u{1b}[A", "500 of 500\n", "hop>")
-    exchange(app, "", "", "[y/n]")
-    expect_ending(app, "y\r", 0, hops.join(",") + "\n")
-  })
-}
-
 test "the history is under XDG_STATE_HOME, or else HOME, and one of them is needed" with scenarios {
-  scenarios.run(main, autostart: false, files: [("net", small_network)], () => {
+  with_tool(has_home_variable: false, () => {
     expect run_command("HOME=/home/op XDG_STATE_HOME=/state net", input: "RELAY").exit_code == 0
     expect read_file("/state/relay-path/history") == "RELAY\n"
     expect read_file(default_history) is none
