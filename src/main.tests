@@ -1,11 +1,9 @@
 // The sample networks and the helpers for whole runs of the real main, on a simulated machine. The
 // tests that use them are in runs/, with a file for each subject.
-import random
 import extra/tui
 import server/scenarios {
   CommandResult, HostProcess, becomes_true, read_file, run_command, start_command, write_file,
 }
-import ./home_model { World }
 import ./model { Model, Run, Runs }
 
 pub const example_network: [u8] = embed "../network.example"
@@ -147,70 +145,6 @@ test "the README's piped example works on the example network" with scenarios {
   })
 }
 
-test "with a home, the review shows where an alias really goes" with scenarios {
-  with_tool(coverage_network, () => {
-    outcome = pipe("wide2-3\n")
-    expect_path(outcome, "WIDE2-3")
-    expect_last_messages(outcome, [
-      "  Path:        WIDE2-3",
-      "  Hops:        3 of 3",
-      "  Reaches:     HILLTOP K1ABC-7 K9CAR N3QRP-1 VE3AA W2XYZ",
-      "  Relayed by:  HILLTOP K1ABC-7 N3QRP-1",
-      "  Dies at:     WIDE2-3, as nobody relays hop 3",
-    ])
-  })
-}
-
-test "a path that dies is still accepted" with scenarios {
-  with_tool(coverage_network, () => {
-    outcome = pipe("k9car ve3aa\n")
-    expect_path(outcome, "K9CAR,VE3AA")
-    expect_last_messages(outcome, [
-      "  Reaches:     HILLTOP K1ABC-7 K9CAR",
-      "  Relayed by:  none",
-      "  Dies at:     K9CAR, as nobody relays hop 1",
-    ])
-  })
-}
-
-test "a station that's flagged isn't listed as reached, though it hears a relay" with scenarios {
-  with_tool(coverage_network, () => {
-    outcome = pipe("area area-0 w2xyz\n")
-    expect_no_path(outcome, 1)
-    expect_last_messages(outcome, [
-      "  Reaches:     HILLTOP K1ABC-7 K9CAR",
-      "  Relayed by:  HILLTOP",
-      "  Stops at:    AREA-0, which has run out",
-      "  UNREACHABLE: W2XYZ",
-      "The path is refused: it has a station after an alias that has run out.",
-    ])
-  })
-}
-
-test "a route takes the place of the path" with scenarios {
-  with_tool(coverage_network, () => {
-    outcome = pipe("area-1\n/route g0far\n")
-    expect_path(outcome, "HILLTOP,W2XYZ,VE3AA")
-    expect_last_messages(outcome, [
-      "  Reaches:     G0FAR HILLTOP K1ABC-7 K9CAR VE3AA W2XYZ",
-      "  Relayed by:  HILLTOP W2XYZ VE3AA",
-    ])
-  })
-}
-
-test "a route that can't be made ends a piped run" with scenarios {
-  (input, message) = each(
-    ("/route zl1far\n", "ZL1FAR needs 4 hops, and the ceiling is 3."),
-    ("/route w1out\n", "No path reaches W1OUT."),
-    ("hilltop\n/route k1abc-7\n", "K1ABC-7 hears you directly."),
-  )
-  with_tool(coverage_network, () => {
-    outcome = pipe(input)
-    expect_no_path(outcome, 1)
-    expect_last_messages(outcome, [message])
-  })
-}
-
 test "a script with a mistake in it gets no path" with scenarios {
   input = each("", "W2XYZ\nARAE-2\nRELAY\n", "AREA-6\n", "AREA-0\nW2XYZ\n", "W2XYZ\n/quit\n")
   with_tool(() => {
@@ -286,41 +220,6 @@ test "piped runs match a simple model of the spec" (runs: Runs) with scenarios {
   with_tool(() => check_runs(runs, check_piped_run))
 }
 
-test "a home changes just the model's rows, and never the total, the flags or the outcome" (
-  seed: u64,
-) with scenarios {
-  var rng = random.new(seed)
-  world = World.draw(edit rng)
-  with_tool(world.network_file(edit rng), () => {
-    write_file("plain", world.plain_lines().join("\n"))
-    for _ in 0..8 {
-      path = home_model.draw_path(edit rng)
-      var expected = run_command("plain", input: path.join(" "))
-      rows = expected.stderr.lines().map(row => "{row}")
-      expected.stderr = (rows[..2] + world.rows(path) + rows[3..]).join("\n") + "\n"
-      expect run_command("net", input: path.join(" ")) == expected
-    }
-  })
-}
-
-test "a route is the first path that the model finds by trying them all" (seed: u64)
-    with scenarios {
-  var rng = random.new(seed)
-  world = World.draw(edit rng)
-  with_tool(world.network_file(edit rng), () => {
-    for station in home_model.stations {
-      outcome = run_command("net", input: "/route {station}")
-      match world.route(station) {
-        :path(path) => {
-          expect_path(outcome, "{path.join(",")}")
-          expect outcome.stderr.lines()[2..].join("\n") == world.rows(path).join("\n")
-        }
-        :mistake(message) => expect outcome == CommandResult { exit_code: 1, stderr: "{message}\n" }
-      }
-    }
-  })
-}
-
 table Blank      | text: Str {
   empty          | ""
   spaces         | "  "
@@ -341,44 +240,6 @@ test "blank lines change nothing in a piped run" (run: Run, strays: List<(u8, Bl
     expect run_command("net --history padded", input: padded.join("\n"))
       == run_command("net --history plain", input: lines.join("\n"))
     expect read_file("padded") == read_file("plain")
-  })
-}
-
-test "a network file that can't be used is reported" with scenarios {
-  with_tool(() => {
-    write_file("bad", "hello")
-    expect run_command("gone") == refusal("gone: no such file or folder")
-    expect run_command("bad") == refusal(
-      "bad: line 1: expected ceiling NUMBER, alias NAME or station CALLSIGN, "
-        + "or a home, hears or repeater line"
-    )
-  })
-}
-
-test "a repeater for an alias that isn't listed refuses the file" with scenarios {
-  net = "ceiling 7\nhears HILLTOP N0CALL\nrepeater HILLTOP WIDE1\nalias WIDE2\nstation HILLTOP\n"
-    + "home N0CALL\n"
-  with_tool(net, () => {
-    expect pipe("hilltop\n") == refusal("net: line 3: WIDE1 isn't a listed alias")
-  })
-}
-
-test "a network file with a line after a bare carriage return is refused" with scenarios {
-  (net, number) = each(
-    ("ceiling 3 # most\ralias SS1N\r", 1),
-    ("ceiling 3\r\nstation W2XYZ\r\n# aliases\ralias SS1N\r\n", 3),
-  )
-  with_tool(net, () => {
-    expect pipe("ss1n-7\n") == refusal(
-      "net: line {number}: "
-        + "there's text after a carriage return, so end each line with LF or CRLF"
-    )
-  })
-}
-
-test "a carriage return may come among the blanks at the end of a line" with scenarios {
-  with_tool("ceiling 3 # most\r\nalias SS1N # state\r \r\nstation W2XYZ\r", () => {
-    expect_path(pipe("ss1n-2 w2xyz\n", `--format '{path} ({hops})'`), "SS1N-2,W2XYZ (3)")
   })
 }
 
@@ -443,17 +304,5 @@ test "every run of three entries from a menu matches the model" with scenarios {
   with_tool(() => {
     check_runs([run], check_piped_run)
     check_runs([run], (same, edit operator) => check_attended_run(same, edit operator, true))
-  })
-}
-
-test "at a terminal, a route can be completed, edited, saved and recalled" with scenarios {
-  with_tool(coverage_network, () => {
-    app = start_at_terminal("net --history past")
-    press(app, "/route g0\t", "hop> /route G0FAR")
-    press(app, "\r", "Relayed by:  HILLTOP W2XYZ VE3AA\nhop>")
-    press(app, "/route w1out\r", "No path reaches W1OUT.\nhop>")
-    press(app, "/undo\rarea\r\r", "Save and use HILLTOP W2XYZ AREA? [y/n]")
-    expect_ending(app, "y\r", 0, "HILLTOP,W2XYZ,AREA\n")
-    expect_path(pipe("/recall 1"), "HILLTOP,W2XYZ,AREA")
   })
 }
