@@ -64,6 +64,7 @@ test "a format or separator that names an alias is refused" with scenarios {
     ("--format", `{path},AREA-7`, "AREA"),
     ("--format", `AREA-0,{path}`, "AREA"),
     ("--format", `area-0,{path}`, "AREA"),
+    ("--format", `relay,area{path}`, "AREA"),  // The first in the network file is reported.
     ("--format", `{path}:éWide2_`, "WIDE2"),
     ("--separator", ",N0CALL-relay,", "RELAY"),
     ("--separator", "relay", "RELAY"),

@@ -31,6 +31,17 @@ test "each path is saved once, with the newest last" with scenarios {
   })
 }
 
+test "a recalled path becomes the newest" with scenarios {
+  with_tool(example_network, () => {
+    write_file("past", "AREA-1\nRELAY\nW2XYZ AREA-2\n")
+    expect_path(pipe("hilltop\n/recall 3\n"), "AREA-1")
+
+    later = pipe("/history\n/recall 2\n")
+    expect_path(later, "W2XYZ,AREA-2")
+    expect later.stderr.starts_with("   3  RELAY\n   2  W2XYZ AREA-2\n   1  AREA-1\n")
+  })
+}
+
 test "a history that was edited by hand keeps its lines, even those that can't be used"
     with scenarios {
   with_tool(() => {
@@ -64,9 +75,10 @@ test "whatever fails, the history is the old one or the new one" with scenarios 
 }
 
 test "a path that can't be saved is still printed, but that's an error" with scenarios {
-  with_tool(() => {
-    outcome = run_command("net --history nowhere/past", input: "RELAY")
-    expect_path(outcome, "RELAY", exit_code: 3)
+  (input, line) = each(("RELAY", "RELAY"), ("hilltop wide2-2\n", "HILLTOP,WIDE2-2"))
+  with_tool(example_network, () => {
+    outcome = run_command("net --history nowhere/past", input: input)
+    expect_path(outcome, line, exit_code: 3)
     expect outcome.stderr.contains("the path wasn't saved")
   })
 }
@@ -120,6 +132,16 @@ test "another network file is refused as the history, and still works" with scen
 
     outcome = run_command("{name} --history past", input: "k9car wide2-1\n")
     expect_path(outcome, "K9CAR,WIDE2-1")
+  })
+}
+
+test "a network file whose lines end in a bare CR is refused as the history" with scenarios {
+  car = "# The car.\rceiling 3\ralias SS1N\r"
+  with_tool(example_network, () => {
+    write_file("car", car)
+    expect run_command("net --history car", input: "hilltop\n")
+      == refusal("car: it looks like a network file, since it has a ceiling line")
+    expect read_file("car") == car
   })
 }
 

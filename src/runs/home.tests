@@ -75,6 +75,33 @@ test "a route takes the place of the path" with scenarios {
   })
 }
 
+test "of two routes as short, the one whose first hop comes first is taken" with scenarios {
+  net = """
+    ceiling 3
+    home N0CALL
+    station K2B
+    station K1A
+    station K3C
+    station K9Z
+    station G0FAR
+    repeater K2B
+    repeater K1A
+    repeater K3C
+    repeater K9Z
+    hears K2B N0CALL
+    hears K1A N0CALL
+    hears K3C K2B
+    hears K9Z K1A
+    hears G0FAR K3C K9Z
+    hears N0CALL G0FAR
+    """
+  with_tool(net, () => {
+    outcome = pipe("/route g0far\n")
+    expect_path(outcome, "K1A,K9Z")
+    expect_last_messages(outcome, ["  Reaches:     G0FAR K1A K2B K9Z", "  Relayed by:  K1A K9Z"])
+  })
+}
+
 test "a route that can't be made ends a piped run" with scenarios {
   (input, message) = each(
     ("/route zl1far\n", "ZL1FAR needs 4 hops, and the ceiling is 3."),

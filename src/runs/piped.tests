@@ -1,6 +1,9 @@
 // Runs whose entries are piped in.
 import server/scenarios { CommandResult, read_file, run_command, start_command, write_file }
-import ../main { default_history, example_network, expect_no_path, expect_path, pipe, with_tool }
+import ../main {
+  default_history, example_network, expect_last_messages, expect_no_path, expect_path, pipe,
+  with_tool,
+}
 import ../model { Model, Run }
 
 test "each entry is reviewed, and only the path goes to standard output" with scenarios {
@@ -26,6 +29,19 @@ test "a script with a mistake in it gets no path" with scenarios {
     outcome = run_command("net", input: input)
     expect_no_path(outcome, 1)
     expect read_file(default_history) is none
+  })
+}
+
+test "a path that's over the ceiling is reviewed, and then refused" with scenarios {
+  with_tool(example_network, () => {
+    outcome = pipe("k1abc-7 n0new area-6\n")
+    expect_no_path(outcome, 1)
+    expect_last_messages(outcome, [
+      "  Hops:        8 of 7, OVER THE CEILING",
+      "  Reaches:     K1ABC-7 N0NEW",
+      "  Not heard:   N0NEW",
+      "The path is refused: it takes 8 hops, and the ceiling is 7.",
+    ])
   })
 }
 

@@ -152,6 +152,7 @@ test "a format that home would make into an alias is refused" with scenarios {
 test "a format that some total would make into an alias is refused" with scenarios {
   (format, alias, total) = each(
     (`WIDE{hops}-2,{path}`, "WIDE2", 2),
+    (`WIDE{hops} {path}`, "WIDE2", 2),
     (`{path},wide{hops}`, "WIDE2", 2),
     (`{path} {hops}`, "12", 12),
     (`{path} Z1{hops}0`, "Z1110", 11),
@@ -163,6 +164,18 @@ test "a format that some total would make into an alias is refused" with scenari
       "--format '{format}'",
       "--format: can't name the alias {alias}, as it would when \{hops} is {total}",
     )
+  })
+}
+
+test "of a format's several faults, the same one is always reported" with scenarios {
+  (format, message) = each(
+    (`area{path}{path}`, `--format: can't have {path} more than once`),
+    (`WIDE{hops} {path} area`, "--format: can't name the alias AREA"),
+    (`Z{hops} WIDE{hops}{path}`, `--format: can't name the alias Z2, as it would when {hops} is 2`),
+    (`{path}x`, "--separator: can't name the alias AREA"),
+  )
+  with_tool("{homeless_network}alias Z2", () => {
+    expect_options_refused("--format '{format}' --separator area", message)
   })
 }
 
