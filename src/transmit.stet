@@ -1,5 +1,6 @@
-// The operator's transmit format.
-part transmit_proofs
+// The operator's transmit format. The terms of its claims are in transmit_specs.stet, and its
+// lemmas in transmit_proofs.stet.
+part transmit_specs, transmit_proofs
 
 import system
 import ./hop { Hop }
@@ -24,94 +25,6 @@ pub data Format { template: Template, separator: Separator }
 
 // Why a format or a separator can't be used.
 pub data Invalid { message: Text }
-
-// The template, with all the hops in order where it says {path}, and the rest of it filled in.
-pub spec fn line_for(hops: [Hop], template: [u8], separator: [u8], net: Network) -> [u8] {
-  (before, some(after)) = template.cut_bytes("\{path}") else return template
-  total = route.hops_consumed(hops)
-  filled(before, net, total)
-    + hops.map(each_hop => hop.spelling(each_hop)).join(separator)
-    + filled(after, net, total)
-}
-
-spec fn filled(text: [u8], net: Network, total: Int) -> [u8] {
-  with_total(with_home(text, net), total)
-}
-
-spec fn with_total(text: [u8], total: Int) -> [u8] {
-  text.replace("\{hops}", signed_decimal(total))
-}
-
-spec fn with_home(text: [u8], net: Network) -> [u8] {
-  if net.coverage is some(area) { text.replace("\{home}", area.home) } else { text }
-}
-
-// The whole runs of letters, digits and dashes, each of which a radio reads as one name or hop.
-spec fn items(text: [u8]) -> [[u8]] {
-  text.split_where(byte => not is_in_item(byte)).filter(item => item.size > 0)
-}
-
-spec fn is_in_item(byte: u8) -> Bool { is_in_word(byte) or byte == '-' }
-spec fn is_in_word(byte: u8) -> Bool { byte is 'A'..='Z' | 'a'..='z' | '0'..='9' }
-
-spec fn words_of(text: [u8]) -> [[u8]] {
-  hop.capitals(text).split_where(byte => not is_in_word(byte))
-}
-
-spec fn names_an_alias(text: [u8], aliases: [Text]) -> Bool {
-  any alias in aliases { words_of(text).has(alias) }
-}
-
-spec fn may_name_an_alias(text: [u8], net: Network) -> Bool {
-  any total in 0..=net.ceiling { names_an_alias(with_total(text, total), net.aliases) }
-}
-
-// The items of each hop in turn, with the separator's between them.
-spec fn path_items(hops: [Hop], separator: [u8]) -> [[u8]] {
-  last = hops.last() else return []
-  if hops.size == 1 { return items(hop.spelling(last)) }
-  path_items(hops[..hops.size - 1], separator) + items(separator) + items(hop.spelling(last))
-}
-
-// Read back, the line has each hop once, whole and in order. Its other items are the format's own,
-// and none of them names an alias.
-pub spec fn reads_as(
-  line: [u8],
-  hops: [Hop],
-  template: [u8],
-  separator: [u8],
-  net: Network,
-) -> Bool {
-  (left, some(right)) = template.cut_bytes("\{path}") else return false
-  before = filled(left, net, route.hops_consumed(hops))
-  after = filled(right, net, route.hops_consumed(hops))
-  items(line) == items(before) + path_items(hops, separator) + items(after)
-    and not names_an_alias(before, net.aliases)
-    and not names_an_alias(separator, net.aliases)
-    and not names_an_alias(after, net.aliases)
-}
-
-spec fn opens_item(text: [u8]) -> Bool { text.size > 0 and is_in_item(text[0]) }
-spec fn closes_item(text: [u8]) -> Bool { text.size > 0 and is_in_item(text[text.size - 1]) }
-
-// There's one {path}, and a home if the template asks for it. Whatever total is filled in, no
-// letter, digit or dash would touch a hop, and no word is an alias.
-pub spec fn is_safe(template: [u8], separator: [u8], net: Network) -> Bool {
-  (before, some(after)) = template.cut_bytes("\{path}") else return false
-  not after.contains("\{path}")
-    and (net.coverage is not none or not template.contains("\{home}"))
-    and not (opens_item(separator) or closes_item(separator))
-    and not names_an_alias(separator, net.aliases)
-    and every total in 0..=net.ceiling {
-      may_surround_path(filled(before, net, total), filled(after, net, total), net.aliases)
-    }
-}
-
-spec fn may_surround_path(before: [u8], after: [u8], aliases: [Text]) -> Bool {
-  not (closes_item(before) or opens_item(after))
-    and not names_an_alias(before, aliases)
-    and not names_an_alias(after, aliases)
-}
 
 // What comes before and after {path}.
 fn Format.sides(self) -> (Str, Str) {
@@ -269,73 +182,4 @@ pub fn Format.write(self, path: Accepted, net: Network) -> Text {
   hops = path.hops.map(each_hop => each_hop.text()).join(@separator)
   total = route.total(path.hops)
   fill_total(fill_home(left, net), total) + hops + fill_total(fill_home(right, net), total)
-}
-
-// A format without {home} or {hops} is checked as it's written, and only its {path} is replaced.
-pub proof fn plain_format_stands(hops: [Hop], template: [u8], separator: [u8], net: Network) {
-  require not template.contains("\{home}"), not template.contains("\{hops}")
-  claim if template.cut_bytes("\{path}") is (before, some(after)) {
-    is_safe(template, separator, net)
-      == (not after.contains("\{path}")
-        and not (opens_item(separator) or closes_item(separator))
-        and not names_an_alias(separator, net.aliases)
-        and may_surround_path(before, after, net.aliases))
-  }
-
-  spec path = hops.map(each_hop => hop.spelling(each_hop)).join(separator)
-  claim if is_safe(template, separator, net) {
-    line_for(hops, template, separator, net) == template.replace("\{path}", path)
-  }
-}
-
-// What `check` asks of a format is enough for any path within the ceiling.
-pub proof fn safe_format_keeps_path(hops: [Hop], template: [u8], separator: [u8], net: Network) {
-  require separator.size > 0, is_safe(template, separator, net)
-  require route.hops_consumed(hops) <= net.ceiling
-  claim reads_as(line_for(hops, template, separator, net), hops, template, separator, net)
-
-  (left, some(right)) = template.cut_bytes("\{path}") else return
-  before = filled(left, net, route.hops_consumed(hops))
-  after = filled(right, net, route.hops_consumed(hops))
-  path = hops.map(each_hop => hop.spelling(each_hop)).join(separator)
-  hops_stay_apart(hops, separator)
-
-  // Neither side of the template runs into the path.
-  items_stay_apart(before, path)
-  items_stay_apart(before + path, after)
-}
-
-proof fn hops_stay_apart(hops: [Hop], separator: [u8]) {
-  require separator.size > 0, not opens_item(separator), not closes_item(separator)
-  claim items(hops.map(each_hop => hop.spelling(each_hop)).join(separator))
-    == path_items(hops, separator)
-
-  if hops.size > 1 {
-    earlier = hops[..hops.size - 1]
-    path = earlier.map(each_hop => hop.spelling(each_hop)).join(separator)
-    hops_stay_apart(earlier, separator)
-    items_stay_apart(path, separator)
-    items_stay_apart(path + separator, hop.spelling(hops[hops.size - 1]))
-  }
-}
-
-proof fn items_stay_apart(left: [u8], right: [u8]) {
-  require not (closes_item(left) and opens_item(right))
-  claim items(left + right) == items(left) + items(right)
-
-  if left.size == 0 or right.size == 0 { return }
-  if closes_item(left) {
-    items_split_at(left, right[0], right[1..])
-  } else {
-    last = left.size - 1
-    items_split_at(left[..last], left[last], right)
-    items_split_at(left[..last], left[last], [])
-  }
-}
-
-proof fn items_split_at(left: [u8], gap: u8, right: [u8]) {
-  require not is_in_item(gap)
-  claim items(left + [gap] + right) == items(left) + items(right)
-
-  parts_split_at(left, gap, right, byte => not is_in_item(byte))
 }

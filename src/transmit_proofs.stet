@@ -1,5 +1,67 @@
-// Why a format can be checked for every total without trying them all.
+// Why a safe format keeps the path as it is, and why it can be checked without trying every total.
 part of transmit
+
+// A format without {home} or {hops} is checked as it's written, and only its {path} is replaced.
+pub proof fn plain_format_stands(hops: [Hop], template: [u8], separator: [u8], net: Network) {
+  require not template.contains("\{home}"), not template.contains("\{hops}")
+  claim if template.cut_bytes("\{path}") is (before, some(after)) {
+    is_safe(template, separator, net)
+      == (not after.contains("\{path}")
+        and not (opens_item(separator) or closes_item(separator))
+        and not names_an_alias(separator, net.aliases)
+        and may_surround_path(before, after, net.aliases))
+  }
+
+  spec path = hops.map(each_hop => hop.spelling(each_hop)).join(separator)
+  claim if is_safe(template, separator, net) {
+    line_for(hops, template, separator, net) == template.replace("\{path}", path)
+  }
+}
+
+// What `check` asks of a format is enough for any path within the ceiling.
+pub proof fn safe_format_keeps_path(hops: [Hop], template: [u8], separator: [u8], net: Network) {
+  require separator.size > 0, is_safe(template, separator, net)
+  require route.hops_consumed(hops) <= net.ceiling
+  claim reads_as(line_for(hops, template, separator, net), hops, template, separator, net)
+
+  (left, some(right)) = template.cut_bytes("\{path}") else return
+  before = filled(left, net, route.hops_consumed(hops))
+  after = filled(right, net, route.hops_consumed(hops))
+  path = hops.map(each_hop => hop.spelling(each_hop)).join(separator)
+  hops_stay_apart(hops, separator)
+
+  // Neither side of the template runs into the path.
+  items_stay_apart(before, path)
+  items_stay_apart(before + path, after)
+}
+
+proof fn hops_stay_apart(hops: [Hop], separator: [u8]) {
+  require separator.size > 0, not opens_item(separator), not closes_item(separator)
+  claim items(hops.map(each_hop => hop.spelling(each_hop)).join(separator))
+    == path_items(hops, separator)
+
+  if hops.size > 1 {
+    earlier = hops[..hops.size - 1]
+    path = earlier.map(each_hop => hop.spelling(each_hop)).join(separator)
+    hops_stay_apart(earlier, separator)
+    items_stay_apart(path, separator)
+    items_stay_apart(path + separator, hop.spelling(hops[hops.size - 1]))
+  }
+}
+
+proof fn items_stay_apart(left: [u8], right: [u8]) {
+  require not (closes_item(left) and opens_item(right))
+  claim items(left + right) == items(left) + items(right)
+
+  if left.size == 0 or right.size == 0 { return }
+  if closes_item(left) {
+    items_split_at(left, right[0], right[1..])
+  } else {
+    last = left.size - 1
+    items_split_at(left[..last], left[last], right)
+    items_split_at(left[..last], left[last], [])
+  }
+}
 
 spec fn has_digits_of(names: [Text], number: Int) -> Bool {
   any name in names { name.bytes.contains(signed_decimal(number)) }
@@ -18,8 +80,8 @@ proof fn edges_ignore_total(text: [u8], total: Int) {
   claim (with_total(text, 0).size == 0) == (text.size == 0)
   decreases text.size
 
-  at = text.find_bytes("\{hops}") else return
-  edges_ignore_total(text[at + 6..], total)
+  at = text.find_bytes(hops_placeholder) else return
+  edges_ignore_total(text[at + hops_placeholder.size..], total)
 }
 
 // An alias that's named with one total, and not with 0, has that total's digits.
@@ -43,9 +105,9 @@ proof fn word_survives_total(start: [u8], text: [u8], total: Int, word: [u8]) {
 
   decreases text.size
 
-  at = text.find_bytes("\{hops}") else return
+  at = text.find_bytes(hops_placeholder) else return
   left = start + text[..at]
-  rest = text[at + 6..]
+  rest = text[at + hops_placeholder.size..]
   digits = signed_decimal(total)
   zero = signed_decimal(0)
   prove start + with_total(text, total) == left + digits + with_total(rest, total)
@@ -76,6 +138,13 @@ proof fn word_survives_swap(left: [u8], digits: [u8], other: [u8], right: [u8], 
     whole = hop.capitals(left + digits + right)
     prove appears_at(whole, digits, left.size)
   }
+}
+
+proof fn items_split_at(left: [u8], gap: u8, right: [u8]) {
+  require not is_in_item(gap)
+  claim items(left + [gap] + right) == items(left) + items(right)
+
+  parts_split_at(left, gap, right, byte => not is_in_item(byte))
 }
 
 proof fn words_split_at(left: [u8], gap: u8, right: [u8]) {
