@@ -40,36 +40,58 @@ fn fill_home(text: Str, net: Network) -> Text {
 
 fn fill_total(text: Str, total: i128) -> Text { text.replace(hops_placeholder, "{total}") }
 
+fn fill(text: Str, net: Network, total: i128) -> Text { fill_total(fill_home(text, net), total) }
+
+pub fn Format.write(self, path: Accepted, net: Network) -> Text {
+  claim result == line_for(path.hops, @template, @separator, net)
+
+  // No format can leave the path out.
+  claim result.contains(path.hops.map(each_hop => hop.spelling(each_hop)).join(@separator))
+
+  (left, right) = @sides()
+  hops = path.hops.map(each_hop => each_hop.text()).join(@separator)
+  total = route.total(path.hops)
+  fill(left, net, total) + hops + fill(right, net, total)
+}
+
 // Refuses a format that could change the path, whatever its hops turn out to be.
 pub fn Format.check(self, net: Network) {
   claim succeeds == is_safe(@template, @separator, net)
 
+  @check_placeholders(net)
+
+  // An alias is reported even if it also touches a hop, since moving it away wouldn't help.
+  @check_words(net)
+  @check_edges(net)
+}
+
+fn Format.check_placeholders(self, net: Network) {
   if net.coverage is none and @template.contains(home_placeholder) {
     fail Invalid { message: "--format: \{home} needs a home line in the network file" }
   }
 
-  (left, right) = @sides()
+  (_, right) = @sides()
   if right.contains(path_placeholder) {
     fail Invalid { message: "--format: can't have \{path} more than once" }
   }
+}
 
-  // A total is all digits, so it touches a hop just when 0 would.
-  before = fill_total(fill_home(left, net), 0)
-  after = fill_total(fill_home(right, net), 0)
-  prove every total in 0..=net.ceiling {
-    closes_item(filled(left, net, total)) == closes_item(before)
-      and opens_item(filled(right, net, total)) == opens_item(after)
-  } by {
-    edges_ignore_total(with_home(left, net), total)
-    edges_ignore_total(with_home(right, net), total)
-  }
-
-  // An alias is reported even if it also touches a hop, since moving it away wouldn't help.
-  refuse_aliases("--format", before, net.aliases)
-  refuse_aliases("--format", after, net.aliases)
+// No word may be an alias, whatever total is filled in.
+fn Format.check_words(self, net: Network) {
+  (left, right) = @sides()
+  refuse_aliases("--format", fill(left, net, 0), net.aliases)
+  refuse_aliases("--format", fill(right, net, 0), net.aliases)
   refuse_aliases_from_totals(fill_home(left, net), net)
   refuse_aliases_from_totals(fill_home(right, net), net)
   refuse_aliases("--separator", @separator, net.aliases)
+}
+
+// Nothing may run into a hop. A total is all digits, so it touches a hop just when 0 would.
+fn Format.check_edges(self, net: Network) {
+  (left, right) = @sides()
+  proof totals_share_edges(left, right, net)
+  before = fill(left, net, 0)
+  after = fill(right, net, 0)
   if would_join_hop(before.bytes.last()) or would_join_hop(after.bytes.first()) {
     fail Invalid { message: "--format: can't have a letter, a digit or a dash next to \{path}" }
   }
@@ -79,14 +101,27 @@ pub fn Format.check(self, net: Network) {
   }
 }
 
+fn would_join_hop(neighbor: u8?) -> Bool {
+  neighbor is some(byte) and (byte.is_letter() or byte.is_digit() or byte == '-')
+}
+
+// The runs of letters and digits. They borrow from the text, so the caller puts it in capitals.
+fn split_words(capitals: [u8]) -> List<[u8]> {
+  capitals.split_where(byte => not (byte.is_letter() or byte.is_digit()))
+}
+
+fn alias_refusal(option: Str, alias: Str, total: Int? = none) -> Invalid {
+  when = if total is some(hops) { ", as it would when \{hops} is {hops}" } else { "" }
+  Invalid { message: "{option}: can't name the alias {alias}{when}" }
+}
+
+// Of several aliases, this reports the first in the network file.
 fn refuse_aliases(option: Str, text: [u8], aliases: [Text]) {
   claim fails == names_an_alias(text, aliases)
 
-  words = Set.of(text.upper_ascii().split_where(is_between_words))
+  words = Set.of(split_words(text.upper_ascii()))
   for alias in aliases {
-    if words.has(alias.bytes) {
-      fail Invalid { message: "{option}: can't name the alias {alias}" }
-    }
+    if words.has(alias.bytes) { fail alias_refusal(option, alias) }
   }
 }
 
@@ -103,14 +138,11 @@ fn refuse_aliases_from_totals(text: Str, net: Network) {
   for at, total in totals {
     invariant every done in totals[..at] { not names_an_alias(with_total(text, done), net.aliases) }
 
-    words = fill_total(text, total).bytes.upper_ascii().split_where(is_between_words)
+    words = split_words(fill_total(text, total).bytes.upper_ascii())
     prove words == words_of(with_total(text, total))
     if words.first_where(word => aliases.has(word)) is some(alias) {
       prove names_an_alias(with_total(text, total), net.aliases)
-      fail Invalid {
-        message: "--format: can't name the alias {alias.utf8_lossy()}, "
-          + "as it would when \{hops} is {total}",
-      }
+      fail alias_refusal("--format", alias.utf8_lossy(), total)
     }
   }
 
@@ -164,22 +196,4 @@ fn leading_numbers(text: [u8], ceiling: Int) -> List<Int> {
   }
 
   numbers
-}
-
-fn is_between_words(byte: u8) -> Bool { not (byte.is_letter() or byte.is_digit()) }
-
-fn would_join_hop(neighbor: u8?) -> Bool {
-  neighbor is some(byte) and (byte.is_letter() or byte.is_digit() or byte == '-')
-}
-
-pub fn Format.write(self, path: Accepted, net: Network) -> Text {
-  claim result == line_for(path.hops, @template, @separator, net)
-
-  // No format can leave the path out.
-  claim result.contains(path.hops.map(each_hop => hop.spelling(each_hop)).join(@separator))
-
-  (left, right) = @sides()
-  hops = path.hops.map(each_hop => each_hop.text()).join(@separator)
-  total = route.total(path.hops)
-  fill_total(fill_home(left, net), total) + hops + fill_total(fill_home(right, net), total)
 }

@@ -71,6 +71,16 @@ spec fn is_digits(text: [u8]) -> Bool {
   text.size > 0 and every byte in text { '0' <= byte <= '9' }
 }
 
+proof fn totals_share_edges(left: [u8], right: [u8], net: Network) {
+  claim every total in 0..=net.ceiling {
+    closes_item(filled(left, net, total)) == closes_item(filled(left, net, 0))
+      and opens_item(filled(right, net, total)) == opens_item(filled(right, net, 0))
+  } by {
+    edges_ignore_total(with_home(left, net), total)
+    edges_ignore_total(with_home(right, net), total)
+  }
+}
+
 // Every total begins and ends with a digit, so they all touch the same hops.
 proof fn edges_ignore_total(text: [u8], total: Int) {
   require total >= 0
