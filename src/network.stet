@@ -1,5 +1,7 @@
 // The network file: the hop ceiling, the aliases that are honored, the stations heard lately, and
 // perhaps who hears whom.
+part network_line
+
 import ./coverage { Coverage }
 import ./hop { Hop }
 import ./route { Ceiling }
@@ -24,16 +26,6 @@ type Listing {
   heard: Map<Text, Int> = Map(),
   home: (Text, Int)? = none,
   first_coverage_line: Int? = none,  // the number of the first `hears` or `repeater` line
-}
-
-// A line's words, in capitals and without its comment.
-spec fn fields(line: [u8]) -> [[u8]] { hop.capitals(line.cut('#').0).word_list() }
-
-// An editor may show a CR as the end of a line. Read that way, this line says just the same: all
-// its words come first, and the lines after them are empty.
-spec fn hides_no_line(line: [u8]) -> Bool {
-  (first, some(later)) = line.cut('\r') else return true
-  fields(first) == fields(line) and later.word_list().size == 0
 }
 
 spec fn lists(lines: [Str], keyword: [u8], value: [u8]) -> Bool {
@@ -88,14 +80,6 @@ pub spec fn describes(lines: [Str], net: Network) -> Bool {
 
 spec fn Listing.has_home(self, name: Text) -> Bool { @home is some((home, _)) and home == name }
 
-fn invalid_line(number: Int, message: Str) -> Invalid {
-  Invalid { message: "line {number}: {message}" }
-}
-
-fn has_text_after_cr(line: Str) -> Bool {
-  line.cut('\r').1 is some(rest) and rest.bytes.any(byte => byte is not ' ' | '\t' | '\r')
-}
-
 fn Listing.add_line(edit self, number: Int, line: Str) {
   claim if succeeds { hides_no_line(line) }
   claim if succeeds {
@@ -126,17 +110,8 @@ fn Listing.add_line(edit self, number: Int, line: Str) {
     }
   }
 
-  if has_text_after_cr(line) {
-    fail invalid_line(
-      number,
-      "there's text after a carriage return, so end each line with LF or CRLF",
-    )
-  }
-
-  proof blank_end_hides_nothing(line)
-  content = line.cut('#').0.upper_ascii()
-  prove content == hop.capitals(line.cut('#').0)
-  match content.words().list() {
+  refuse_text_after_cr(number, line)
+  match content(line).words().list() {
     [] => {}
     ["CEILING", digits] => {
       if @ceiling is not none { fail invalid_line(number, "the ceiling is given twice") }
@@ -226,9 +201,7 @@ fn Listing.add_coverage_line(self, edit area: Coverage, number: Int, line: Str) 
     }
   }
 
-  content = line.cut('#').0.upper_ascii()
-  prove content == hop.capitals(line.cut('#').0)
-  words = content.words().list()
+  words = content(line).words().list()
   match words {
     ["HEARS", listener, ..] => {
       for callsign in words[1..] { @check_known(number, callsign, area.home) }
@@ -261,9 +234,7 @@ spec fn gives_a_ceiling(line: [u8]) -> Bool {
 fn is_ceiling_line(line: Str) -> Bool {
   claim result == gives_a_ceiling(line)
 
-  content = line.cut('#').0.upper_ascii()
-  prove content == hop.capitals(line.cut('#').0)
-  content.words().list() is ["CEILING", digits] and parse_ceiling(digits) is not none
+  content(line).words().list() is ["CEILING", digits] and parse_ceiling(digits) is not none
 }
 
 // A CR ends a line here, since a file that's refused for its line ends is still someone's network.
@@ -350,28 +321,4 @@ pub fn Network.parse_hop(self, text: Str) -> Hop {
   }
 
   parsed
-}
-
-spec fn is_spaces(text: [u8]) -> Bool {
-  every byte in text { byte.is_space() }
-}
-
-proof fn blank_end_hides_nothing(line: [u8]) {
-  require if line.cut('\r').1 is some(rest) { is_spaces(rest) }
-  claim hides_no_line(line)
-
-  // A comment has the blanks in it. Without one, they follow the last word.
-  at = line.find('\r') else return
-  if not line[..at].has('#') { spaces_add_no_word(hop.capitals(line[..at]), line[at..]) }
-}
-
-proof fn spaces_add_no_word(text: [u8], spaces: [u8]) {
-  require is_spaces(spaces)
-  claim (text + spaces).word_list() == text.word_list()
-  decreases text.size
-
-  start = text.word_start(0)
-  if start == text.size { return }
-  end = text.word_end(start + 1)
-  spaces_add_no_word(text[end..], spaces)
 }
