@@ -18,8 +18,26 @@ pub fn default_place() -> Place {
   Place { file: "{folder}/history", own_folder: folder }
 }
 
+// A CR ends a line here, since a file that's refused for its line ends is still someone's network.
+fn has_ceiling_line(text: Str) -> Bool {
+  claim every net: Network {
+    if network.describes(text.lines(), net) { result }
+  }
+
+  lines = text.lines()
+  for index, line in lines {
+    invariant every done in lines[..index] { not network.gives_a_ceiling(done.bytes.cut('\r').0) }
+
+    pieces = line.split('\r').list()
+    prove pieces[0] == line.bytes.cut('\r').0
+    if pieces.any(network.is_ceiling_line) { return true }
+  }
+
+  false
+}
+
 fn refuse_network_file(file: Path, text: Str) {
-  if network.has_ceiling_line(text) {
+  if has_ceiling_line(text) {
     fail Invalid {
       message: "{file.display()}: it looks like a network file, since it has a ceiling line",
     }

@@ -1,6 +1,6 @@
 // The network file: the hop ceiling, the aliases that are honored, the stations heard lately, and
 // perhaps who hears whom.
-part network_line
+part network_line, network_prompt
 
 import ./coverage { Coverage }
 import ./hop { Hop }
@@ -15,9 +15,6 @@ pub data Network {
 
 // What's wrong with a network file.
 pub data Invalid { message: Text }
-
-// A name that's neither listed in the file nor shaped like a callsign.
-pub data UnknownName {}
 
 // What the lines so far have said. Each station has the number of the first line that named it.
 type Listing {
@@ -225,36 +222,6 @@ fn Listing.check_known(self, number: Int, callsign: Str, home: Str) {
   }
 }
 
-fn parse_ceiling(digits: Str) -> Ceiling? { Ceiling.of(try digits.parse_digits(10)) }
-
-spec fn gives_a_ceiling(line: [u8]) -> Bool {
-  fields(line) is ["CEILING", digits] and digits.parse_digits(10) is some(most) and most >= 1
-}
-
-fn is_ceiling_line(line: Str) -> Bool {
-  claim result == gives_a_ceiling(line)
-
-  content(line).words().list() is ["CEILING", digits] and parse_ceiling(digits) is not none
-}
-
-// A CR ends a line here, since a file that's refused for its line ends is still someone's network.
-pub fn has_ceiling_line(text: Str) -> Bool {
-  claim every net: Network {
-    if describes(text.lines(), net) { result }
-  }
-
-  lines = text.lines()
-  for index, line in lines {
-    invariant every done in lines[..index] { not gives_a_ceiling(done.bytes.cut('\r').0) }
-
-    pieces = line.split('\r').list()
-    prove pieces[0] == line.bytes.cut('\r').0
-    if pieces.any(is_ceiling_line) { return true }
-  }
-
-  false
-}
-
 pub fn parse(text: Str) -> Network {
   claim if succeeds { describes(text.lines(), result) }
 
@@ -289,36 +256,4 @@ pub fn parse(text: Str) -> Network {
   area = listing.read_coverage(lines)
   ceiling = listing.ceiling else fail Invalid { message: "there's no line such as ceiling 7" }
   Network { ceiling, aliases: listing.aliases, heard: Set.of(listing.heard.keys()), coverage: area }
-}
-
-// A callsign has a digit and ends in a letter, which aliases such as AREA and WIDE2 don't.
-fn looks_like_callsign(text: Str) -> Bool {
-  name = text.cut('-').0.bytes
-  name.any(byte => byte.is_digit()) and name.last() is some(last) and last.is_letter()
-}
-
-// What the operator may type: an honored alias, a heard station, or something like a callsign.
-pub spec fn is_usable(text: [u8], net: Network) -> Bool {
-  name = text.cut('-').0
-  hop.is_well_formed(text)
-    and ((any alias in net.aliases { alias == name })
-      or (any callsign in net.heard { callsign == text })
-      or (any byte in name { '0' <= byte <= '9' }) and 'A' <= name[name.size - 1] <= 'Z')
-}
-
-// A station needn't have been heard. But if any name could be one, a misspelled AREA-3 would
-// quietly count as a single hop.
-pub fn Network.parse_hop(self, text: Str) -> Hop {
-  claim if succeeds { result.text() == text }
-
-  // It's an alias exactly when the network honors its name, and then it has the count as written.
-  claim if succeeds { hop.stands_for(text, result, @aliases) }
-  claim succeeds == is_usable(text, self)
-
-  parsed = hop.parse(text, @aliases)
-  if parsed is :station(_) and not @heard.has(text) and not looks_like_callsign(text) {
-    fail UnknownName {}
-  }
-
-  parsed
 }

@@ -1,4 +1,5 @@
-// How one line of a network file becomes words, and where it may have a carriage return.
+// One line of a network file: its words, whether it gives a ceiling, and where it may have a
+// carriage return.
 part of network
 
 // A line's words, in capitals and without its comment.
@@ -13,6 +14,18 @@ fn content(line: Str) -> Text {
 
 fn invalid_line(number: Int, message: Str) -> Invalid {
   Invalid { message: "line {number}: {message}" }
+}
+
+fn parse_ceiling(digits: Str) -> Ceiling? { Ceiling.of(try digits.parse_digits(10)) }
+
+pub spec fn gives_a_ceiling(line: [u8]) -> Bool {
+  fields(line) is ["CEILING", digits] and digits.parse_digits(10) is some(most) and most >= 1
+}
+
+pub fn is_ceiling_line(line: Str) -> Bool {
+  claim result == gives_a_ceiling(line)
+
+  content(line).words().list() is ["CEILING", digits] and parse_ceiling(digits) is not none
 }
 
 // An editor may show a CR as the end of a line. Read that way, this line says just the same: all
