@@ -1,4 +1,5 @@
 // The history file, which has one earlier path on each line, oldest first.
+import cli
 import io
 import settings
 import ./network { Network }
@@ -8,10 +9,43 @@ import ./route { Accepted }
 // Where the history is kept. The program makes its own folder, but not one that the operator names.
 pub data Place { file: Path, own_folder: Path? = none }
 
-// Why a file can't be used as the history.
-pub data Invalid { message: Text }
+// The history as a run finds it. It has no place if the operator wants no history.
+pub data Opened { place: Place? = none, earlier: List<Text> = [] }
 
-pub fn default_place() -> Place {
+// Why the history can't be read or saved.
+pub data Unusable { message: Text }
+
+// `named` is the file that --history names, if it's given.
+pub fn open(named: cli.File?, network_file: cli.File) -> Opened {
+  place = find_place(named) else return Opened {}
+  earlier = load(place.file, network_file.path()) catch io.Error(e) {
+    fail Unusable { message: e.unquoted() }
+  }
+
+  Opened { place, earlier }
+}
+
+// Makes this the newest path, unless there's no history.
+pub fn add(place: Place?, path: Accepted) {
+  kept = place else return
+  save(kept, path) catch e {
+    reason = match e {
+      io.Error(failure) => failure.unquoted()
+      Unusable(unusable) => unusable.message
+    }
+
+    fail Unusable { message: "the path wasn't saved: {reason}" }
+  }
+}
+
+// Returns none if the operator wants no history.
+fn find_place(named: cli.File?) -> Place? {
+  file = named else return default_place() catch e { fail Unusable { message: "{e}" } }
+  if file.text() == "/dev/null" { return none }
+  Place { file: file.path() }
+}
+
+fn default_place() -> Place {
   folder = settings.path("XDG_STATE_HOME/relay-path")
     else settings.path("HOME/.local/state/relay-path")
     else fail settings.invalid("HOME", "it isn't set, so name a history file with --history")
@@ -38,19 +72,23 @@ fn has_ceiling_line(text: Str) -> Bool {
 
 fn refuse_network_file(file: Path, text: Str) {
   if has_ceiling_line(text) {
-    fail Invalid {
+    fail Unusable {
       message: "{file.display()}: it looks like a network file, since it has a ceiling line",
     }
   }
 }
 
-pub fn load(file: Path) -> List<Text> {
+fn load(file: Path, network_file: Path) -> List<Text> {
   // A history that can't be read is never taken for an empty one.
   claim if succeeds {
     io.read_text(file) failed io.Error { reason: :missing, .. } and result.is_empty()
       or any io.read_text(name, _) returned text {
         name == file and result == text.lines().filter(line => not line.is_blank())
       }
+  }
+
+  if io.is_same_file(file, network_file) {
+    fail Unusable { message: "the history can't be kept in the network file" }
   }
 
   text = io.read_text(file) catch io.Error { reason: :missing, .. } { "" }
@@ -69,7 +107,7 @@ fn with_newest(lines: [Str], newest: Str) -> List<Str> {
 }
 
 // This reads the file again, since another run may have saved a path while this one was built.
-pub fn save(place: Place, path: Accepted) {
+fn save(place: Place, path: Accepted) {
   claim never uses files except [io.make_private_folders, io.update]
   claim before io.update(name) { name == place.file }
   claim if succeeds { io.update returned _ }

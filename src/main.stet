@@ -31,7 +31,9 @@ Options is cli.Cli {
 }
 
 // Each holds the message for the operator.
-type Failure = read_failed(Text) | write_failed(Text)
+type Failure =
+  | bad_input(Text)    // An option or a file was refused, or something couldn't be read.
+  | lost_output(Text)  // The finished path wasn't printed, or wasn't saved.
 
 // At most one line is printed: the finished path, in the operator's format. It keeps the spec's
 // rules, under the ceiling and with the home that are written in the network file.
@@ -99,41 +101,15 @@ spec fn wants_history(options: Options) -> Bool {
 }
 
 fn load_network(file: cli.File) -> Network {
-  text = io.read_text(file.path()) catch e { fail Failure.read_failed(e.unquoted()) }
-  network.parse(text) catch invalid { fail Failure.read_failed("{file.text()}: {invalid.message}") }
-}
-
-// Returns none if the operator wants no history.
-fn history_place(options: Options) -> history.Place? {
-  named = options.history else return history.default_place()
-  if named.text() == "/dev/null" { return none }
-  history.Place { file: named.path() }
-}
-
-fn load_history(file: Path, network_file: cli.File) -> List<Text> {
-  if io.is_same_file(file, network_file.path()) {
-    fail Failure.read_failed("the history can't be kept in the network file")
-  }
-
-  history.load(file) catch history.Invalid(invalid) { fail Failure.read_failed(invalid.message) }
-}
-
-fn save_history(place: history.Place, path: Accepted) {
-  history.save(place, path) catch e {
-    reason = match e {
-      io.Error(failure) => failure.unquoted()
-      history.Invalid(invalid) => invalid.message
-    }
-
-    fail Failure.write_failed("the path wasn't saved: {reason}")
-  }
+  text = io.read_text(file.path()) catch e { fail Failure.bad_input(e.unquoted()) }
+  network.parse(text) catch invalid { fail Failure.bad_input("{file.text()}: {invalid.message}") }
 }
 
 fn print_path(path: Accepted, format: transmit.Format, net: Network) {
   claim io.write_stdout called
 
   line = format.write(path, net)
-  io.write_stdout("{line}\n") catch e { fail Failure.write_failed("the path wasn't printed: {e}") }
+  io.write_stdout("{line}\n") catch e { fail Failure.lost_output("the path wasn't printed: {e}") }
 }
 
 // Returns whether there was a path to print.
@@ -155,7 +131,7 @@ fn run(options: Options) -> Bool {
   }
 
   // A run without a history has none to fail on.
-  claim if not wants_history(options) { load_history never called and history.save never called }
+  claim if not wants_history(options) { history.load never called and history.save never called }
 
   // A format that could change the path is refused before any entry is read.
   claim before dialog.build_path(start, _) {
@@ -163,7 +139,7 @@ fn run(options: Options) -> Bool {
   }
 
   // The path is saved once, in the history that it could have been recalled from.
-  claim before history.save(place, _) { history.load(place.file) returned _ }
+  claim before history.save(place, _) { history.load(place.file, _) returned _ }
   claim history.save.calls.size <= 1
 
   // A terminal is never treated as a pipe, which would skip the confirmation.
@@ -179,25 +155,20 @@ fn run(options: Options) -> Bool {
 
   net = load_network(options.network)
   format = transmit.Format { template: options.format, separator: options.separator }
-  format.check(net) catch invalid { fail Failure.read_failed(invalid.message) }
-  place = history_place(options) catch e { fail Failure.read_failed("{e}") }
-  earlier: List<Text> = if place is some(kept) {
-    load_history(kept.file, options.network) catch io.Error(e) {
-      fail Failure.read_failed(e.unquoted())
-    }
-  } else {
-    []
+  format.check(net) catch invalid { fail Failure.bad_input(invalid.message) }
+  past = history.open(options.history, options.network) catch unusable {
+    fail Failure.bad_input(unusable.message)
   }
 
-  var draft = Session.new(net, earlier)
+  var draft = Session.new(net, past.earlier)
   finished = dialog.build_path(edit draft, Terminal.is_terminal(:input)) catch e {
-    fail Failure.read_failed("{e}")
+    fail Failure.bad_input("{e}")
   }
 
   path = finished else return false
   proof transmit.safe_format_keeps_path(path.hops, options.format, options.separator, draft.net)
   print_path(path, format, draft.net)
-  if place is some(kept) { save_history(kept, path) }
+  history.add(past.place, path) catch unusable { fail Failure.lost_output(unusable.message) }
 
   true
 }
@@ -210,8 +181,8 @@ fn main() -> u8 {
   options = cli.read<Options>("relay-path") catch e { return cli.report(e) }
   has_path = run(options) catch failure {
     return match failure {
-      :read_failed(message) => report_error(2, message)
-      :write_failed(message) => report_error(3, message)
+      :bad_input(message) => report_error(2, message)
+      :lost_output(message) => report_error(3, message)
     }
   }
 
