@@ -2,8 +2,8 @@
 import cli
 import io
 import settings
+import ./hop { Hop }
 import ./network { Network }
-import ./review
 import ./route { Accepted }
 
 // Where the history is kept. The program makes its own folder, but not one that the operator names.
@@ -96,6 +96,9 @@ fn load(file: Path, network_file: Path) -> List<Text> {
   text.lines().filter(line => not line.is_blank()).map(line => copy line)
 }
 
+// A path as the file holds it. /recall reads the hops as if they were typed.
+spec fn stored_line(hops: [Hop]) -> [u8] { hops.map(each_hop => hop.spelling(each_hop)).join(" ") }
+
 fn with_newest(lines: [Str], newest: Str) -> List<Str> {
   // No earlier path is lost, and one that's used again moves to the end.
   claim every line in lines { result.has(line) }
@@ -131,19 +134,19 @@ fn save(place: Place, path: Accepted) {
 
     // The new path is a whole line, at the end.
     claim if succeeds {
-      ("\n" + result).ends_with("\n" + review.listing(path.hops) + "\n")
+      ("\n" + result).ends_with("\n" + stored_line(path.hops) + "\n")
     }
 
     // Nothing else is added, and the other lines keep their order.
     claim if succeeds {
-      added = review.listing(path.hops)
+      added = stored_line(path.hops)
       (saved else []).utf8() is some(had)
         and result == (had.lines().filter(line => line != added) + [added]).join("\n") + "\n"
     }
 
     text = (saved else []).utf8() else fail io.error(place.file, :not_utf8)
     refuse_network_file(place.file, text)
-    newest = review.listed(path.hops)
+    newest = path.hops.map(each_hop => each_hop.text()).join(" ")
     lines = with_newest(text.lines(), newest)
     proof lines_stay_apart(lines)
     concat([lines.join("\n"), "\n"])
