@@ -4,13 +4,13 @@ import io
 import ./ask
 import ./hop
 import ./review
-import ./route { Accepted }
+import ./path_rules { Accepted }
 import ./session { Session }
 
 // Returns the finished path, or none if the run ended without one.
 pub fn build_path(edit draft: Session, is_attended: Bool) -> Accepted? {
   claim if succeeds and result is some(path) {
-    route.hops_consumed(path.hops) <= (old draft).net.ceiling
+    path_rules.hops_consumed(path.hops) <= (old draft).net.ceiling
   }
 
   claim if is_attended and succeeds and result is not none {

@@ -4,7 +4,7 @@ import io
 import settings
 import ./hop { Hop }
 import ./network { Network }
-import ./route { Accepted }
+import ./path_rules { Accepted }
 
 // Where the history is kept. The program makes its own folder, but not one that the operator names.
 pub data Place { file: Path, own_folder: Path? = none }

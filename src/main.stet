@@ -7,7 +7,7 @@ import terminal
 import ./dialog
 import ./history
 import ./network { Network }
-import ./route { Accepted }
+import ./path_rules { Accepted }
 import ./session { Session }
 import ./transmit
 
@@ -43,7 +43,7 @@ claim before io.write_stdout(bytes) {
       any load_network(_) returned net {
         is_read_from(options.network, net)
           and bytes == transmit.line_for(path.hops, options.format, options.separator, net) + "\n"
-          and route.may_be_sent(path.hops, net.ceiling)
+          and path_rules.may_be_sent(path.hops, net.ceiling)
       }
     }
   }
@@ -116,7 +116,7 @@ fn print_path(path: Accepted, format: transmit.Format, net: Network) {
 fn run(options: Options) -> Bool {
   // What's printed is within the ceiling of the network that was loaded.
   claim before print_path(printed, _, _) {
-    any load_network(_) returned loaded { route.hops_consumed(printed.hops) <= loaded.ceiling }
+    any load_network(_) returned loaded { path_rules.hops_consumed(printed.hops) <= loaded.ceiling }
   }
 
   // The dialog starts with no hops, the network in the operator's file, and any history.

@@ -4,7 +4,7 @@ part network_line, network_prompt
 
 import ./coverage { Coverage }
 import ./hop { Hop }
-import ./route { Ceiling }
+import ./path_rules { Ceiling }
 
 pub data Network {
   ceiling: Ceiling,

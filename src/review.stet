@@ -2,7 +2,7 @@
 import ./coverage { Coverage }
 import ./hop { Hop }
 import ./network { Network }
-import ./route
+import ./path_rules
 import ./trip
 
 pub spec fn listing(hops: [Hop]) -> [u8] {
@@ -26,7 +26,7 @@ spec fn are_reached(names: [Text], hops: [Hop], area: Coverage) -> Bool {
     names.has(station)
       == (trip.gets_to(hops, area, station)
         and station != area.home
-        and not route.stations(hops, true).has(:station(station)))
+        and not path_rules.stations(hops, true).has(:station(station)))
   }
 }
 
@@ -69,17 +69,17 @@ pub fn rows_for(hops: [Hop], net: Network) -> List<Text> {
   claim result.size >= 3 and result[0] == "  Path:        " + listing(hops)
 
   // The operator sees the spec's total, and is warned exactly when it's over the ceiling.
-  spec total = route.hops_consumed(hops)
+  spec total = path_rules.hops_consumed(hops)
   spec warning = if total > net.ceiling { ", OVER THE CEILING" } else { "" }
   claim result[1] == "  Hops:        " + signed_decimal(total) + " of {net.ceiling}{warning}"
 
   // The stations after a spent alias are flagged, and no others are.
   claim if net.coverage is none {
-    result[2] == "  Reaches:     " + listing(route.stations(hops, false))
+    result[2] == "  Reaches:     " + listing(path_rules.stations(hops, false))
   }
 
-  claim if route.strands_a_station(hops) {
-    result[result.size - 1] == "  UNREACHABLE: " + listing(route.stations(hops, true))
+  claim if path_rules.strands_a_station(hops) {
+    result[result.size - 1] == "  UNREACHABLE: " + listing(path_rules.stations(hops, true))
   } else {
     every shown in result { not shown.starts_with("  UNREACHABLE") }
   }
@@ -89,10 +89,10 @@ pub fn rows_for(hops: [Hop], net: Network) -> List<Text> {
     shows_reached(result[2], hops, area) and shows_relays(result[3..], trip.follow(hops, area))
   }
 
-  var usage = "{route.total(hops)} of {net.ceiling}"
-  if route.is_over_ceiling(hops, net.ceiling) { usage.add(", OVER THE CEILING") }
+  var usage = "{path_rules.total(hops)} of {net.ceiling}"
+  if path_rules.is_over_ceiling(hops, net.ceiling) { usage.add(", OVER THE CEILING") }
 
-  reach = route.reach(hops)
+  reach = path_rules.reach(hops)
   var rows: List<Text> = [row("Path:", listed(hops)), row("Hops:", usage)]
   if net.coverage is some(area) {
     rows.append(trip_rows(hops, area, reach.unreachable))
@@ -102,7 +102,7 @@ pub fn rows_for(hops: [Hop], net: Network) -> List<Text> {
 
   unheard = hops.filter(each_hop => each_hop is :station(callsign) and not net.heard.has(callsign))
   if not unheard.is_empty() { rows.push(row("Not heard:", listed(unheard))) }
-  if hops.get(route.stop_position(hops)) is some(spent) {
+  if hops.get(path_rules.stop_position(hops)) is some(spent) {
     rows.push(row("Stops at:", "{spent.text()}, which has run out"))
   }
 
@@ -112,7 +112,7 @@ pub fn rows_for(hops: [Hop], net: Network) -> List<Text> {
 }
 
 fn trip_rows(hops: [Hop], area: Coverage, unreachable: [Hop]) -> List<Text> {
-  proved require unreachable == route.stations(hops, true)
+  proved require unreachable == path_rules.stations(hops, true)
   claim result.size >= 2
     and shows_reached(result[0], hops, area)
     and shows_relays(result[1..], trip.follow(hops, area))

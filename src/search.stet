@@ -1,9 +1,10 @@
-// Finds the fewest repeaters that get a message from home to a station.
+// The search behind /route. It finds the fewest repeaters that get a message from home to a
+// station.
 part search_proofs
 
 import ./coverage { Coverage }
 import ./hop { Hop }
-import ./route
+import ./path_rules
 import ./trip
 
 // The path that names these stations.
@@ -12,7 +13,7 @@ pub spec fn path_of(chain: [Text]) -> [Hop] { chain.map(callsign => Hop.station(
 // No path with fewer hops gets to the station, even with aliases.
 pub spec fn needs_at_least(count: Int, station: Text, area: Coverage) -> Bool {
   every hops: List<Hop> {
-    if trip.gets_to(hops, area, station) { route.hops_consumed(hops) >= count }
+    if trip.gets_to(hops, area, station) { path_rules.hops_consumed(hops) >= count }
   }
 }
 

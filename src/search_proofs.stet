@@ -122,7 +122,7 @@ proof fn stays_on_course(
   require are_rings(rings, area), 0 <= step < rings.size, kept.size == rings.size
   require every at in 0..kept.size { is_pruned(at, kept, rings, station, area) }
   require every at in 0..rings.size - 1 { not hears_any(station, rings[at], area) }
-  require trip.gets_to(hops, area, station), route.hops_consumed(hops) < rings.size
+  require trip.gets_to(hops, area, station), path_rules.hops_consumed(hops) < rings.size
   claim is_on_course(hops, kept, area, step)
   decreases rings.size - step
 

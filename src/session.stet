@@ -4,7 +4,7 @@ import ./coverage
 import ./hop { Hop }
 import ./network { Network }
 import ./review
-import ./route { Accepted }
+import ./path_rules { Accepted }
 import ./search
 import ./trip
 
@@ -67,7 +67,7 @@ pub spec fn can_route_to(station: Text, net: Network) -> Bool {
     and station != area.home
     and not coverage.is_heard_by(area, area.home, station)
     and any hops: List<Hop> {
-      trip.gets_to(hops, area, station) and route.hops_consumed(hops) <= net.ceiling
+      trip.gets_to(hops, area, station) and path_rules.hops_consumed(hops) <= net.ceiling
     }
 }
 
@@ -78,15 +78,15 @@ pub spec fn is_route_to(station: Text, hops: [Hop], net: Network) -> Bool {
     and (any chain: List<Text> {
       hops == search.path_of(chain) and search.wins_ties(chain, station, area)
     })
-    and route.may_be_sent(hops, net.ceiling)
+    and path_rules.may_be_sent(hops, net.ceiling)
     and trip.gets_to(hops, area, station)
-    and search.needs_at_least(route.hops_consumed(hops), station, area)
+    and search.needs_at_least(path_rules.hops_consumed(hops), station, area)
 }
 
 pub fn Session.enter(edit self, line: Str) -> Reply {
   // A path is finished only as it stands, and only within the network's ceiling.
   claim if succeeds and result is :finished(path) {
-    path.hops == old @hops and route.hops_consumed(path.hops) <= @net.ceiling
+    path.hops == old @hops and path_rules.hops_consumed(path.hops) <= @net.ceiling
   }
 
   // A refused entry adds nothing, not even the hops before its mistake.
@@ -134,7 +134,7 @@ pub fn Session.enter(edit self, line: Str) -> Reply {
 
   // A good path is never refused, and the run ends only when the operator says so.
   spec is_finishing = words is [] | ["/DONE"]
-  claim if is_finishing { succeeds == route.may_be_sent(before, @net.ceiling) }
+  claim if is_finishing { succeeds == path_rules.may_be_sent(before, @net.ceiling) }
   claim if succeeds {
     (result is :finished(_)) == is_finishing and (result is :quit) == (words is ["/QUIT"])
   }
@@ -222,10 +222,10 @@ fn Session.route_to(self, callsign: Str) -> List<Hop> {
 }
 
 fn Session.finish(self) -> Accepted {
-  route.accept(@hops, @net.ceiling) catch refusal {
+  path_rules.accept(@hops, @net.ceiling) catch refusal {
     why: Text = match refusal {
       :empty => "it has no hops"
-      :over_ceiling => "it takes {route.total(@hops)} hops, and the ceiling is {@net.ceiling}"
+      :over_ceiling => "it takes {path_rules.total(@hops)} hops, and the ceiling is {@net.ceiling}"
       :unreachable_station => "it has a station after an alias that has run out"
     }
 

@@ -5,7 +5,7 @@ part transmit_specs, transmit_proofs
 import system
 import ./hop { Hop }
 import ./network { Network }
-import ./route { Accepted }
+import ./path_rules { Accepted }
 
 const path_placeholder = "\{path}"
 const home_placeholder = "\{home}"
@@ -50,7 +50,7 @@ pub fn Format.write(self, path: Accepted, net: Network) -> Text {
 
   (left, right) = @sides()
   hops = path.hops.map(each_hop => each_hop.text()).join(@separator)
-  total = route.total(path.hops)
+  total = path_rules.total(path.hops)
   fill(left, net, total) + hops + fill(right, net, total)
 }
 

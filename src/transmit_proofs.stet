@@ -21,12 +21,12 @@ pub proof fn plain_format_stands(hops: [Hop], template: [u8], separator: [u8], n
 // What `check` asks of a format is enough for any path within the ceiling.
 pub proof fn safe_format_keeps_path(hops: [Hop], template: [u8], separator: [u8], net: Network) {
   require separator.size > 0, is_safe(template, separator, net)
-  require route.hops_consumed(hops) <= net.ceiling
+  require path_rules.hops_consumed(hops) <= net.ceiling
   claim reads_as(line_for(hops, template, separator, net), hops, template, separator, net)
 
   (left, some(right)) = template.cut_bytes("\{path}") else return
-  before = filled(left, net, route.hops_consumed(hops))
-  after = filled(right, net, route.hops_consumed(hops))
+  before = filled(left, net, path_rules.hops_consumed(hops))
+  after = filled(right, net, path_rules.hops_consumed(hops))
   path = hops.map(each_hop => hop.spelling(each_hop)).join(separator)
   hops_stay_apart(hops, separator)
 

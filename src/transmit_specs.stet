@@ -5,7 +5,7 @@ part of transmit
 // The template, with all the hops in order where it says {path}, and the rest of it filled in.
 pub spec fn line_for(hops: [Hop], template: [u8], separator: [u8], net: Network) -> [u8] {
   (before, some(after)) = template.cut_bytes("\{path}") else return template
-  total = route.hops_consumed(hops)
+  total = path_rules.hops_consumed(hops)
   filled(before, net, total)
     + hops.map(each_hop => hop.spelling(each_hop)).join(separator)
     + filled(after, net, total)
@@ -60,8 +60,8 @@ pub spec fn reads_as(
   net: Network,
 ) -> Bool {
   (left, some(right)) = template.cut_bytes("\{path}") else return false
-  before = filled(left, net, route.hops_consumed(hops))
-  after = filled(right, net, route.hops_consumed(hops))
+  before = filled(left, net, path_rules.hops_consumed(hops))
+  after = filled(right, net, path_rules.hops_consumed(hops))
   items(line) == items(before) + path_items(hops, separator) + items(after)
     and not names_an_alias(before, net.aliases)
     and not names_an_alias(separator, net.aliases)

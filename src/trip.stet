@@ -1,7 +1,7 @@
 // Where a message really goes, step by step, when it's sent down a path.
 import ./coverage { Coverage }
 import ./hop { Hop }
-import ./route
+import ./path_rules
 
 pub data Trip {
   senders: List<List<Text>>,  // for each step, in ASCII order. Step 0 is home's own.
@@ -10,7 +10,7 @@ pub data Trip {
 
 // The hop that a step belongs to, counting from 1. There's none past the end or a spent alias.
 pub spec fn hop_at(hops: [Hop], step: Int) -> Hop? {
-  claim if result is not none { step <= route.hops_consumed(hops) }
+  claim if result is not none { step <= path_rules.hops_consumed(hops) }
 
   first = hops.first() else return none
   count = match first {
@@ -64,7 +64,7 @@ pub fn follow(hops: [Hop], area: Coverage) -> Trip {
   claim is_trip(result, hops, area)
 
   var senders: List<List<Text>> = [[area.home]], has_sent = Set.of([area.home])
-  for at, each_hop in hops[..route.stop_position(hops)] {
+  for at, each_hop in hops[..path_rules.stop_position(hops)] {
     invariant begins_trip(senders, hops, area) and gathers(has_sent, senders)
     invariant every step: Int {
       if step >= senders.size {
