@@ -7,7 +7,7 @@ pub data Coverage {
   repeaters: Map<Text, Set<Text>> = Map(),  // for each repeater, the aliases that it relays for
 }
 
-pub spec fn is_heard_by(area: Coverage, sender: Text, listener: Text) -> Bool {
+pub spec fn hears(area: Coverage, listener: Text, sender: Text) -> Bool {
   area.listeners.get(sender) is some(listeners) and listeners.has(listener)
 }
 
@@ -33,8 +33,7 @@ pub spec fn is_ascending(names: [Text]) -> Bool {
 pub fn Coverage.add_listener(edit self, listener: Str, senders: [Str]) {
   claim @home == old @home and identical(@repeaters, old @repeaters)
   claim every from: Text, to: Text {
-    is_heard_by(self, from, to)
-      == (is_heard_by(old self, from, to) or to == listener and senders.has(from))
+    hears(self, to, from) == (hears(old self, to, from) or to == listener and senders.has(from))
   }
 
   for sender in senders { @listeners.get_or_insert(sender, Set()).add(listener) }
@@ -63,13 +62,13 @@ pub fn Coverage.hears(self, listener: Str, sender: Str) -> Bool {
 pub fn Coverage.audience(self, senders: [Text]) -> List<Text> {
   claim is_ascending(result)
   claim every listener: Text {
-    result.has(listener) == any sender in senders { is_heard_by(self, sender, listener) }
+    result.has(listener) == any sender in senders { hears(self, listener, sender) }
   }
 
   var found = Set<Text>()
   for at, sender in senders {
     invariant every listener: Text {
-      found.has(listener) == any done in senders[..at] { is_heard_by(self, done, listener) }
+      found.has(listener) == any done in senders[..at] { hears(self, listener, done) }
     }
 
     if @listeners.get(sender) is some(listeners) { found.add_all(listeners) }

@@ -50,7 +50,7 @@ spec fn links(line: [u8], keyword: [u8], station: [u8], name: [u8]) -> Bool {
 // Stations hear and relay just as these lines say.
 spec fn describes_coverage(lines: [Str], area: Coverage) -> Bool {
   (every sender: Text, listener: Text {
-    coverage.is_heard_by(area, sender, listener)
+    coverage.hears(area, listener, sender)
       == any line in lines { links(line, "HEARS", listener, sender) }
   })
     and (every station: Text {
@@ -177,9 +177,8 @@ fn Listing.add_coverage_line(self, edit area: Coverage, number: Int, line: Str) 
   claim area.home == (old area).home
   claim if succeeds {
     every sender: Text, listener: Text {
-      coverage.is_heard_by(area, sender, listener)
-        == (coverage.is_heard_by(old area, sender, listener)
-          or links(line, "HEARS", listener, sender))
+      coverage.hears(area, listener, sender)
+        == (coverage.hears(old area, listener, sender) or links(line, "HEARS", listener, sender))
     }
   }
 

@@ -48,7 +48,7 @@ pub fn shortest_chain(station: Str, area: Coverage) -> List<Text>? {
     is_out_of_reach(station, area)
   }
 
-  claim (result is some([])) == coverage.is_heard_by(area, area.home, station)
+  claim (result is some([])) == coverage.hears(area, station, area.home)
 
   all_rings = try rings_until_heard(station, area)
   spec full = all_rings
@@ -64,7 +64,7 @@ pub fn shortest_chain(station: Str, area: Coverage) -> List<Text>? {
     chain.push(next)
   }
 
-  prove coverage.is_heard_by(area, chain[chain.size - 1], station)
+  prove coverage.hears(area, station, chain[chain.size - 1])
   proof walk_is_relayed(chain, full, area, chain.size - 1)
   prove every other: List<Text> {
     if other.size == chain.size - 1 and trip.gets_to(path_of(other), area, station) {
@@ -90,7 +90,7 @@ fn rings_until_heard(station: Str, area: Coverage) -> List<List<Text>>? {
     is_out_of_reach(station, area)
   }
 
-  claim (result is some([_])) == coverage.is_heard_by(area, area.home, station)
+  claim (result is some([_])) == coverage.hears(area, station, area.home)
 
   var rings: List<List<Text>> = [[area.home]], seen = Set.of([area.home])
   loop {

@@ -2,7 +2,7 @@
 part of search
 
 spec fn hears_any(listener: Text, senders: [Text], area: Coverage) -> Bool {
-  any sender in senders { coverage.is_heard_by(area, sender, listener) }
+  any sender in senders { coverage.hears(area, listener, sender) }
 }
 
 spec fn is_within(station: Text, rings: [List<Text>], count: Int) -> Bool {
@@ -33,9 +33,9 @@ spec fn is_pruned(
     kept[at].has(sender)
       == (rings[at].has(sender)
         and if at + 1 == kept.size {
-          coverage.is_heard_by(area, sender, station)
+          coverage.hears(area, station, sender)
         } else {
-          any listener in kept[at + 1] { coverage.is_heard_by(area, sender, listener) }
+          any listener in kept[at + 1] { coverage.hears(area, listener, sender) }
         })
   }
 }
@@ -44,7 +44,7 @@ spec fn is_pruned(
 spec fn walks(chain: [Text], rings: [List<Text>], area: Coverage) -> Bool {
   0 < chain.size <= rings.size
     and (every at in 0..chain.size { rings[at].has(chain[at]) })
-    and every at in 1..chain.size { coverage.is_heard_by(area, chain[at - 1], chain[at]) }
+    and every at in 1..chain.size { coverage.hears(area, chain[at], chain[at - 1]) }
 }
 
 // No path moves a message outward by more than one ring at a step.
@@ -100,7 +100,7 @@ proof fn walk_is_relayed(chain: [Text], rings: [List<Text>], area: Coverage, las
 spec fn is_greedy(chain: [Text], kept: [List<Text>], area: Coverage) -> Bool {
   chain.size <= kept.size and every at in 1..chain.size {
     every rival in kept[at] {
-      if coverage.is_heard_by(area, chain[at - 1], rival) { chain[at] <= rival }
+      if coverage.hears(area, rival, chain[at - 1]) { chain[at] <= rival }
     }
   }
 }
@@ -164,6 +164,6 @@ proof fn greedy_comes_first(
     stays_on_course(path_of(other), kept, rings, station, area, at + 1)
     each_name_is_a_step(other, at + 1)
     if at > 0 { each_name_is_a_step(other, at) }
-    prove kept[at + 1].has(other[at]) and coverage.is_heard_by(area, chain[at], other[at])
+    prove kept[at + 1].has(other[at]) and coverage.hears(area, other[at], chain[at])
   }
 }

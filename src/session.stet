@@ -65,7 +65,7 @@ pub spec fn can_route_to(station: Text, net: Network) -> Bool {
   net.coverage is some(area)
     and net.heard.has(station)
     and station != area.home
-    and not coverage.is_heard_by(area, area.home, station)
+    and not coverage.hears(area, station, area.home)
     and any hops: List<Hop> {
       trip.gets_to(hops, area, station) and path_rules.hops_consumed(hops) <= net.ceiling
     }

@@ -29,7 +29,7 @@ pub spec fn sends(hops: [Hop], area: Coverage, step: Int, station: Text) -> Bool
   hop_at(hops, step) is some(wanted)
     and coverage.answers_to(area, station, wanted)
     and (any sender: Text {
-      sends(hops, area, step - 1, sender) and coverage.is_heard_by(area, sender, station)
+      sends(hops, area, step - 1, sender) and coverage.hears(area, station, sender)
     })
     and every earlier in 0..step { not sends(hops, area, earlier, station) }
 }
@@ -37,7 +37,7 @@ pub spec fn sends(hops: [Hop], area: Coverage, step: Int, station: Text) -> Bool
 // The station hears home or a relay.
 pub spec fn gets_to(hops: [Hop], area: Coverage, station: Text) -> Bool {
   any step: Int, sender: Text {
-    sends(hops, area, step, sender) and coverage.is_heard_by(area, sender, station)
+    sends(hops, area, step, sender) and coverage.hears(area, station, sender)
   }
 }
 
@@ -138,7 +138,7 @@ pub fn Trip.reached(self, area: Coverage) -> List<Text> {
   claim every station: Text {
     result.has(station)
       == (station != area.home and any step in @senders {
-        any sender in step { coverage.is_heard_by(area, sender, station) }
+        any sender in step { coverage.hears(area, station, sender) }
       })
   }
 
