@@ -20,7 +20,7 @@ pub fn build_path(edit draft: Session, is_attended: Bool) -> Accepted? {
   // The question names the path that's then returned.
   claim before ask.confirmation(question) {
     last Session.enter returned :finished(path)
-      and question == "Save and use " + review.listing(path.hops) + "?"
+      and question == "Save and use " + review.hop_list(path.hops) + "?"
   }
 
   claim if succeeds and result is some(path) { last Session.enter returned :finished(path) }

@@ -1,5 +1,5 @@
-// A slow, plain model of a network that has a home, for src/main.tests. It's written from the rules
-// in README.md, and calls none of the program's code.
+// A slow, plain model of /route and of a home's rows, for runs/home.tests. It's written from the
+// rules in README.md, and calls none of the program's code.
 import random
 
 const home = "K1H"
@@ -38,14 +38,14 @@ pub fn draw_path(edit rng: random.Rng) -> List<Text> {
   })
 }
 
-// The lines that a file had before it could have a home.
-pub fn World.plain_lines(self) -> List<Text> {
+// The network file without its home, hears and repeater lines.
+pub fn World.homeless_lines(self) -> List<Text> {
   stations.filter(station => station != home).map(station => "station {station}")
     + ["ceiling {@ceiling}", "alias AREA", "alias WIDE"]
 }
 
 pub fn World.network_file(self, edit rng: random.Rng) -> Text {
-  var lines = @plain_lines() + ["home {home}"]
+  var lines = @homeless_lines() + ["home {home}"]
   for (listener, sender) in @hearing { lines.push("hears {listener} {sender}") }
   for (repeater, name) in @answers {
     lines.push("repeater {repeater} {if name == repeater { "" } else { name }}")

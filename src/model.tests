@@ -1,5 +1,6 @@
-// A slow, plain model of the whole program, for src/main.tests. It's written from SPEC.md, NOTES.md
-// and README.md, and calls none of the program's code.
+// A slow, plain model of entries, reviews, the history and formats, for the tests in runs/. It has
+// no completion or /find, and leaves /route and a home's rows to home_model.tests. It's written
+// from SPEC.md, NOTES.md and README.md, and calls none of the program's code.
 
 pub table Word | text: Str | hops: Int | is_station: Bool {
   heard        | "K1ABC-7" | 1         | true

@@ -17,7 +17,7 @@ pub data Network {
 pub data Invalid { message: Text }
 
 // What the lines so far have said. Each station has the number of the first line that named it.
-type Listing {
+type Parser {
   ceiling: Ceiling? = none,
   aliases: List<Text> = [],
   heard: Map<Text, Int> = Map(),
@@ -75,9 +75,9 @@ pub spec fn describes(lines: [Str], net: Network) -> Bool {
     and if net.coverage is some(area) { describes_coverage(lines, area) }
 }
 
-spec fn Listing.has_home(self, name: Text) -> Bool { @home is some((home, _)) and home == name }
+spec fn Parser.has_home(self, name: Text) -> Bool { @home is some((home, _)) and home == name }
 
-fn Listing.add_line(edit self, number: Int, line: Str) {
+fn Parser.add_line(edit self, number: Int, line: Str) {
   claim if succeeds { hides_no_line(line) }
   claim if succeeds {
     if fields(line) is ["CEILING", digits] {
@@ -142,7 +142,7 @@ fn Listing.add_line(edit self, number: Int, line: Str) {
   }
 }
 
-fn Listing.check_callsign(self, number: Int, callsign: Str) {
+fn Parser.check_callsign(self, number: Int, callsign: Str) {
   parsed = hop.parse(callsign, @aliases) catch problem {
     fail invalid_line(number, problem.message)
   }
@@ -152,7 +152,7 @@ fn Listing.check_callsign(self, number: Int, callsign: Str) {
   }
 }
 
-fn Listing.read_coverage(self, lines: [Str]) -> Coverage? {
+fn Parser.read_coverage(self, lines: [Str]) -> Coverage? {
   claim if succeeds {
     if result is some(area) {
       @has_home(area.home) and describes_coverage(lines, area)
@@ -173,7 +173,7 @@ fn Listing.read_coverage(self, lines: [Str]) -> Coverage? {
   area
 }
 
-fn Listing.add_coverage_line(self, edit area: Coverage, number: Int, line: Str) {
+fn Parser.add_coverage_line(self, edit area: Coverage, number: Int, line: Str) {
   claim area.home == (old area).home
   claim if succeeds {
     every sender: Text, listener: Text {
@@ -215,7 +215,7 @@ fn Listing.add_coverage_line(self, edit area: Coverage, number: Int, line: Str) 
   }
 }
 
-fn Listing.check_known(self, number: Int, callsign: Str, home: Str) {
+fn Parser.check_known(self, number: Int, callsign: Str, home: Str) {
   if callsign != home and not @heard.has(callsign) {
     fail invalid_line(number, "{callsign} isn't home or a listed station")
   }
@@ -224,35 +224,33 @@ fn Listing.check_known(self, number: Int, callsign: Str, home: Str) {
 pub fn parse(text: Str) -> Network {
   claim if succeeds { describes(text.lines(), result) }
 
-  var listing = Listing {}
+  var parser = Parser {}
   lines = text.lines()
   for index, line in lines {
     invariant every done in lines[..index] { hides_no_line(done) }
-    invariant if listing.ceiling is some(ceiling) {
+    invariant if parser.ceiling is some(ceiling) {
       sets_ceiling(lines[..index], ceiling)
     } else {
       every done in lines[..index] { fields(done) is not ["CEILING", _] }
     }
 
     invariant every name: Text {
-      listing.aliases.has(name) == lists(lines[..index], "ALIAS", name)
+      parser.aliases.has(name) == lists(lines[..index], "ALIAS", name)
     }
 
     invariant every name: Text {
-      listing.heard.has(name) == lists(lines[..index], "STATION", name)
+      parser.heard.has(name) == lists(lines[..index], "STATION", name)
     }
 
-    invariant every name: Text {
-      listing.has_home(name) == lists(lines[..index], "HOME", name)
-    }
+    invariant every name: Text { parser.has_home(name) == lists(lines[..index], "HOME", name) }
 
-    listing.add_line(index + 1, line)
+    parser.add_line(index + 1, line)
   }
 
   // Stations are checked last, since one may clash with an alias that's listed below it.
-  for callsign, number in listing.heard { listing.check_callsign(number, callsign) }
+  for callsign, number in parser.heard { parser.check_callsign(number, callsign) }
 
-  area = listing.read_coverage(lines)
-  ceiling = listing.ceiling else fail Invalid { message: "there's no line such as ceiling 7" }
-  Network { ceiling, aliases: listing.aliases, heard: Set.of(listing.heard.keys()), coverage: area }
+  area = parser.read_coverage(lines)
+  ceiling = parser.ceiling else fail Invalid { message: "there's no line such as ceiling 7" }
+  Network { ceiling, aliases: parser.aliases, heard: Set.of(parser.heard.keys()), coverage: area }
 }

@@ -30,8 +30,11 @@ pub spec fn may_be_sent(hops: [Hop], ceiling: Int) -> Bool {
   hops.size > 0 and hops_consumed(hops) <= ceiling and not strands_a_station(hops)
 }
 
-// The named stations that follow a spent alias, or else those that don't, in the path's order.
-pub spec fn stations(hops: [Hop], are_stranded: Bool) -> [Hop] {
+// The named stations that follow a spent alias, and those that don't, in the path's order.
+pub spec fn stranded_stations(hops: [Hop]) -> [Hop] { stations(hops, are_stranded: true) }
+pub spec fn unstranded_stations(hops: [Hop]) -> [Hop] { stations(hops, are_stranded: false) }
+
+spec fn stations(hops: [Hop], are_stranded: Bool) -> [Hop] {
   claim every each_hop in result { each_hop is :station(_) }
 
   last = hops.last() else return []
@@ -74,7 +77,8 @@ pub fn reach(hops: [Hop]) -> Reach {
   claim result.unreachable.is_empty() == not strands_a_station(hops)
 
   // A station that's named twice is judged at each of its places.
-  claim result.reached == stations(hops, false) and result.unreachable == stations(hops, true)
+  claim result.reached == unstranded_stations(hops)
+    and result.unreachable == stranded_stations(hops)
 
   stop = stop_position(hops)
   proof stations_split_at_stop(hops, stop)
@@ -87,8 +91,8 @@ pub fn reach(hops: [Hop]) -> Reach {
 proof fn stations_split_at_stop(hops: [Hop], stop: Int) {
   require 0 <= stop <= hops.size, stop == hops.size or hops[stop] is :alias(_, some(0))
   require every at in 0..stop { hops[at] is not :alias(_, some(0)) }
-  claim stations(hops, false) == hops[..stop].filter(each_hop => each_hop is :station(_))
-  claim stations(hops, true) == hops[stop..].filter(each_hop => each_hop is :station(_))
+  claim unstranded_stations(hops) == hops[..stop].filter(each_hop => each_hop is :station(_))
+  claim stranded_stations(hops) == hops[stop..].filter(each_hop => each_hop is :station(_))
 
   if hops.size > 0 {
     stations_split_at_stop(hops[..hops.size - 1], min(stop, hops.size - 1))

@@ -5,7 +5,7 @@ import ./network { Network }
 import ./path_rules
 import ./trip
 
-pub spec fn listing(hops: [Hop]) -> [u8] {
+pub spec fn hop_list(hops: [Hop]) -> [u8] {
   if hops.size == 0 { "none" } else { hops.map(each_hop => hop.spelling(each_hop)).join(" ") }
 }
 
@@ -26,7 +26,7 @@ spec fn are_reached(names: [Text], hops: [Hop], area: Coverage) -> Bool {
     names.has(station)
       == (trip.gets_to(hops, area, station)
         and station != area.home
-        and not path_rules.stations(hops, true).has(:station(station)))
+        and not path_rules.stranded_stations(hops).has(:station(station)))
   }
 }
 
@@ -47,7 +47,7 @@ spec fn shows_relays(rows: [Text], sent: trip.Trip) -> Bool {
 }
 
 pub fn listed(hops: [Hop]) -> Text {
-  claim result == listing(hops)
+  claim result == hop_list(hops)
 
   spaced(hops.map(each_hop => each_hop.text()))
 }
@@ -66,7 +66,7 @@ pub fn describe(hops: [Hop], net: Network) -> Text {
 }
 
 pub fn rows_for(hops: [Hop], net: Network) -> List<Text> {
-  claim result.size >= 3 and result[0] == "  Path:        " + listing(hops)
+  claim result.size >= 3 and result[0] == "  Path:        " + hop_list(hops)
 
   // The operator sees the spec's total, and is warned exactly when it's over the ceiling.
   spec total = path_rules.hops_consumed(hops)
@@ -75,11 +75,11 @@ pub fn rows_for(hops: [Hop], net: Network) -> List<Text> {
 
   // The stations after a spent alias are flagged, and no others are.
   claim if net.coverage is none {
-    result[2] == "  Reaches:     " + listing(path_rules.stations(hops, false))
+    result[2] == "  Reaches:     " + hop_list(path_rules.unstranded_stations(hops))
   }
 
   claim if path_rules.strands_a_station(hops) {
-    result[result.size - 1] == "  UNREACHABLE: " + listing(path_rules.stations(hops, true))
+    result[result.size - 1] == "  UNREACHABLE: " + hop_list(path_rules.stranded_stations(hops))
   } else {
     every shown in result { not shown.starts_with("  UNREACHABLE") }
   }
@@ -112,7 +112,7 @@ pub fn rows_for(hops: [Hop], net: Network) -> List<Text> {
 }
 
 fn trip_rows(hops: [Hop], area: Coverage, unreachable: [Hop]) -> List<Text> {
-  proved require unreachable == path_rules.stations(hops, true)
+  proved require unreachable == path_rules.stranded_stations(hops)
   claim result.size >= 2
     and shows_reached(result[0], hops, area)
     and shows_relays(result[1..], trip.follow(hops, area))

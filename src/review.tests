@@ -42,7 +42,7 @@ test "with a home, an empty path shows who hears it" {
   expect review_of("", "home N0CALL").lines()[2..] == ["  Reaches:     none", "  Relayed by:  none"]
 }
 
-test "steps are numbered along the whole path, and the old rows follow the new ones" {
+test "steps are numbered along the whole path, and a home's rows come before the warnings" {
   expect review_of("W2XYZ AREA-6 N0CALL AREA-0 K1ABC", line_of_two).lines() == [
     "  Path:        W2XYZ AREA-6 N0CALL AREA-0 K1ABC",
     "  Hops:        9 of 7, OVER THE CEILING",

@@ -53,10 +53,10 @@ test "a home changes just the model's rows, and never the total, the flags or th
   var rng = random.new(seed)
   world = World.draw(edit rng)
   with_tool(world.network_file(edit rng), () => {
-    write_file("plain", world.plain_lines().join("\n"))
+    write_file("homeless", world.homeless_lines().join("\n"))
     for _ in 0..8 {
       path = home_model.draw_path(edit rng)
-      var expected = run_command("plain", input: path.join(" "))
+      var expected = run_command("homeless", input: path.join(" "))
       rows = expected.stderr.lines().map(row => "{row}")
       expected.stderr = (rows[..2] + world.rows(path) + rows[3..]).join("\n") + "\n"
       expect run_command("net", input: path.join(" ")) == expected
