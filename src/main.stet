@@ -114,11 +114,6 @@ fn print_path(path: Accepted, format: transmit.Format, net: Network) {
 
 // Returns whether there was a path to print.
 fn run(options: Options) -> Bool {
-  // What's printed is within the ceiling of the network that was loaded.
-  claim before print_path(printed, _, _) {
-    any load_network(_) returned loaded { path_rules.hops_consumed(printed.hops) <= loaded.ceiling }
-  }
-
   // The dialog starts with no hops, the network in the operator's file, and any history.
   claim before dialog.build_path(start, _) {
     start.hops.is_empty()

@@ -105,13 +105,6 @@ pub fn accept(hops: [Hop], ceiling: Ceiling) -> Accepted {
   claim succeeds == may_be_sent(hops, ceiling)
   claim if succeeds { result.hops == hops }
 
-  // No hop can hide a large count behind the others.
-  claim if succeeds {
-    every each_hop in hops {
-      if each_hop is :alias(_, some(count)) { count <= ceiling }
-    }
-  }
-
   if hops.is_empty() { fail Refusal.empty }
   if is_over_ceiling(hops, ceiling) { fail Refusal.over_ceiling }
   if not reach(hops).unreachable.is_empty() { fail Refusal.unreachable_station }

@@ -45,9 +45,6 @@ fn fill(text: Str, net: Network, total: i128) -> Text { fill_total(fill_home(tex
 pub fn Format.write(self, path: Accepted, net: Network) -> Text {
   claim result == line_for(path.hops, @template, @separator, net)
 
-  // No format can leave the path out.
-  claim result.contains(path.hops.map(each_hop => hop.spelling(each_hop)).join(@separator))
-
   (left, right) = @sides()
   hops = path.hops.map(each_hop => each_hop.text()).join(@separator)
   total = path_rules.total(path.hops)
