@@ -1,8 +1,28 @@
 // Runs at a terminal: editing, completing, recalling and confirming.
 import server/scenarios { read_file, run_command, write_file }
 import ../main {
-  default_history, exchange, expect_ending, expect_path, pipe, press, start_at_terminal,
-  start_confirming, with_tool,
+  default_history, example_network, exchange, expect_ending, expect_path, pipe, press,
+  start_at_terminal, start_confirming, with_tool,
+}
+
+test "the README's first example runs as shown" with scenarios {
+  with_tool(example_network, () => {
+    app = start_at_terminal()
+    press(
+      app,
+      "k1abc-7 area-3\r\r",
+      """
+        The ceiling is 7 hops. An empty line finishes the path. /help says more.
+        hop> k1abc-7 area-3
+          Path:        K1ABC-7 AREA-3
+          Hops:        4 of 7
+          Reaches:     K1ABC-7
+        hop>
+        Save and use K1ABC-7 AREA-3? [y/n]
+        """,
+    )
+    expect_ending(app, "y\r", 0, "K1ABC-7,AREA-3\n")
+  })
 }
 
 test "at a terminal, a path is printed only once it's confirmed" with scenarios {
