@@ -77,6 +77,8 @@ proof fn totals_share_edges(left: [u8], right: [u8], net: Network) {
       and opens_item(filled(right, net, total)) == opens_item(filled(right, net, 0))
   } by {
     edges_ignore_total(with_home(left, net), total)
+
+    // The same reason holds on the other side of {path}.
     edges_ignore_total(with_home(right, net), total)
   }
 }
